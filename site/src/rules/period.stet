@@ -1,0 +1,68 @@
+// One half hour of the timetable. Power is in kilowatts here, so that a block's share is exact.
+import ./clock { PeriodNumber, hour_of }
+import ./plan { Megawatts, Plan }
+import ./promises
+import ./rotation { Contender }
+import ./standing { Percent, Standing }
+import ./town { Block, block_count }
+
+// The lists are in the order of `Block.all`. `before` is how the blocks stood as the period began,
+// and `draws_kw` is what they take during it. `short_kw` is the load that nothing covers.
+pub data Period {
+  number: PeriodNumber,
+  before: List<Standing>,
+  is_off: List<Bool>,
+  draws_kw: List<Int>,
+  short_kw: Int,
+} where before.size == block_count and is_off.size == block_count and draws_kw.size == block_count
+
+pub fn Period.is_short(self) -> Bool { @short_kw > 0 }
+
+pub fn Period.after(self) -> List<Standing> {
+  List.filled_by(block_count, block => @before[block].after(@is_off[block]))
+}
+
+pub fn usual_kw(block: Block, demand: Megawatts) -> Size { demand * 10 * block.share }
+
+// A surge is rounded up, so that it's never planned for as less than it is.
+fn surge_kw(usual: Size, surge: Percent) -> Size {
+  claim 100 * result >= usual * surge > 100 * (result - 1)
+
+  (usual * surge + 99) / 100
+}
+
+// What a block takes if it has power. It surges if it was off in the period before.
+pub fn draw_kw(plan: Plan, number: PeriodNumber, block: Block, was_off: Bool) -> Size {
+  usual = usual_kw(block, plan.demand[hour_of(number)])
+  if was_off { usual + surge_kw(usual, plan.terms.surge) } else { usual }
+}
+
+pub fn available_kw(plan: Plan, number: PeriodNumber) -> Int {
+  (plan.supply[hour_of(number)] + plan.reservoir.releases[hour_of(number)]) * 1000
+}
+
+pub fn contenders(plan: Plan, number: PeriodNumber, before: [Standing]) -> List<Contender> {
+  require before.size == block_count
+
+  List.filled_by(block_count, block => Contender {
+    status: before[block].status(plan.terms, plan.is_protected[block]),
+    minutes_off: before[block].minutes_off,
+    draw_kw: draw_kw(plan, number, Block.all[block], before[block].is_off),
+  })
+}
+
+pub fn Period.new(plan: Plan, number: PeriodNumber, take before: List<Standing>) -> Period {
+  require before.size == block_count
+  claim result.number == number and result.before == before
+  claim promises.spares_protected(plan, result)
+  claim promises.keeps_terms(plan, result)
+  claim promises.is_fair(plan, result)
+  claim promises.counts_every_draw(plan, result)
+  claim promises.marks_shortfall(plan, result)
+  claim promises.cuts_only_for_need(plan, result)
+
+  available = available_kw(plan, number)
+  cut = rotation.cut(contenders(plan, number, before), available)
+  short_kw = max(0, cut.draws_kw.sum() - available)
+  Period { number, before, is_off: cut.is_off, draws_kw: cut.draws_kw, short_kw }
+}

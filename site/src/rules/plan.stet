@@ -1,0 +1,20 @@
+// Everything that the scheduler chooses. The timetable is worked out from this alone.
+import ./clock { hour_count }
+import ./reservoir { Reservoir }
+import ./standing { Standing, Terms }
+import ./town { block_count }
+
+pub const max_mw = 800
+
+pub type Megawatts = Int where 0 <= it <= max_mw
+
+// `is_protected` and `opening` are in the order of `Block.all`. `opening` is how the blocks stand
+// at midnight, so it has the minutes from earlier days.
+pub data Plan {
+  demand: [Megawatts; hour_count],
+  supply: [Megawatts; hour_count],
+  reservoir: Reservoir,
+  terms: Terms,
+  is_protected: [Bool; block_count] = [false; block_count],
+  opening: [Standing; block_count] = [Standing {}; block_count],
+}

@@ -1,0 +1,73 @@
+// What every period of the timetable promises the town. These are only for claims, and they're
+// written from the brief, without the scheduler's own helpers.
+import ./period { Period }
+import ./plan { Plan }
+import ./town { Block, block_count }
+
+pub spec fn spares_protected(plan: Plan, period: Period) -> Bool {
+  every block in 0..block_count { not (plan.is_protected[block] and period.is_off[block]) }
+}
+
+// A block is eligible unless it's protected, its turn is over, or its rest isn't.
+spec fn is_eligible(plan: Plan, period: Period, block: Int) -> Bool {
+  standing = period.before[block]
+  not plan.is_protected[block]
+    and if standing.is_off {
+      standing.streak + 30 <= plan.terms.turn
+    } else {
+      standing.streak >= plan.terms.rest
+    }
+}
+
+// No turn runs over, and no rest is cut short.
+pub spec fn keeps_terms(plan: Plan, period: Period) -> Bool {
+  every block in 0..block_count {
+    if period.is_off[block] { is_eligible(plan, period, block) }
+  }
+}
+
+// When a block starts a turn, no eligible block that keeps its power has had fewer minutes off. And
+// when turns end early, those with the most minutes get their power back first.
+pub spec fn is_fair(plan: Plan, period: Period) -> Bool {
+  every off in 0..block_count {
+    every on in 0..block_count {
+      if period.is_off[off] and not period.is_off[on] and is_eligible(plan, period, on) {
+        if not period.before[off].is_off or period.before[on].is_off {
+          period.before[off].minutes_off <= period.before[on].minutes_off
+        }
+      }
+    }
+  }
+}
+
+// A block with power takes its share of the demand, and the surge too if it has just come back.
+spec fn wanted_kw(plan: Plan, period: Period, block: Int) -> Int {
+  usual = plan.demand[period.number / 2] * 10 * Block.all[block].share
+  usual + if period.before[block].is_off { (usual * plan.terms.surge + 99) / 100 } else { 0 }
+}
+
+pub spec fn counts_every_draw(plan: Plan, period: Period) -> Bool {
+  every block in 0..block_count {
+    period.draws_kw[block] == if period.is_off[block] { 0 } else { wanted_kw(plan, period, block) }
+  }
+}
+
+// This is negative when there's power to spare.
+spec fn excess_kw(plan: Plan, period: Period) -> Int {
+  hour = period.number / 2
+  period.draws_kw.sum() - 1000 * (plan.supply[hour] + plan.reservoir.releases[hour])
+}
+
+// A period is marked with just what it lacks, and only once every eligible block is off.
+pub spec fn marks_shortfall(plan: Plan, period: Period) -> Bool {
+  period.short_kw == max(0, excess_kw(plan, period)) and every block in 0..block_count {
+    if period.short_kw > 0 and is_eligible(plan, period, block) { period.is_off[block] }
+  }
+}
+
+// Either everyone has power, or one of the blocks that are off wouldn't have fitted.
+pub spec fn cuts_only_for_need(plan: Plan, period: Period) -> Bool {
+  not period.is_off.has(true) or any block in 0..block_count {
+    period.is_off[block] and excess_kw(plan, period) + wanted_kw(plan, period, block) > 0
+  }
+}

@@ -1,0 +1,36 @@
+// Plans for the tests of several modules.
+import ./clock { hour_count }
+import ./plan { Megawatts, Plan }
+import ./reservoir { Reservoir, Stored }
+import ./standing { Standing, Terms }
+import ./town { block_count }
+
+// At 500 MW, each percent of the demand is 5 MW. So Hillcrest draws 30 MW, Northgate 35, and
+// Orchard and Waterworks 25 each.
+pub fn flat_plan(supply: Megawatts, stored: Stored = 0) -> Plan {
+  Plan {
+    demand: [500; hour_count],
+    supply: [supply; hour_count],
+    reservoir: Reservoir(stored),
+    terms: Terms { turn: 60, rest: 30, surge: 0 },
+  }
+}
+
+// The parts of a plan, for a test to generate. A day's minutes fit in a u16 many times over.
+pub data Sketch {
+  demand: [Megawatts; hour_count],
+  supply: [Megawatts; hour_count],
+  stored: Stored,
+  releases: [u8; hour_count],
+  terms: Terms,
+  protected: List<u8>,
+  minutes_off: [u16; block_count],
+}
+
+pub fn Sketch.plan(self) -> Plan {
+  var plan = Plan { demand: @demand, supply: @supply, reservoir: Reservoir(@stored), terms: @terms }
+  for hour in 0..hour_count { plan.reservoir.set_release(hour, @releases[hour]) }
+  for block in @protected { plan.is_protected[Int(block) % block_count] = true }
+  for block, minutes in @minutes_off { plan.opening[block] = Standing { minutes_off: minutes } }
+  plan
+}

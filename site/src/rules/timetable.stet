@@ -1,0 +1,67 @@
+// A whole day of periods, each of which starts where the last one ended.
+import ./clock { period_count, period_minutes }
+import ./period { Period }
+import ./plan { Plan }
+import ./promises
+import ./standing { Standing }
+import ./town { block_count }
+
+// `closing` is how the blocks stand when the day ends.
+pub data Timetable { periods: List<Period>, closing: List<Standing> }
+  where periods.size == period_count and closing.size == block_count
+
+// Whether each block's minutes are those from earlier days, plus its outages in these periods.
+spec fn has_true_minutes(plan: Plan, periods: [Period], standings: [Standing]) -> Bool {
+  standings.size == block_count and every block in 0..block_count {
+    standings[block].minutes_off
+      == plan.opening[block].minutes_off
+        + period_minutes * periods.count(period => period.is_off[block])
+  }
+}
+
+pub fn Timetable.new(plan: Plan) -> Timetable {
+  claim every number, period in result.periods {
+    period.number == number
+      and promises.spares_protected(plan, period)
+      and promises.keeps_terms(plan, period)
+      and promises.is_fair(plan, period)
+      and promises.counts_every_draw(plan, period)
+      and promises.marks_shortfall(plan, period)
+      and promises.cuts_only_for_need(plan, period)
+  }
+
+  claim result.periods[0].before == plan.opening
+  claim every number in 1..period_count {
+    result.periods[number].before == result.periods[number - 1].after()
+  }
+
+  // The minutes that the queue goes by are those that the timetable shows.
+  claim every number, period in result.periods {
+    has_true_minutes(plan, result.periods[..number], period.before)
+  }
+
+  claim has_true_minutes(plan, result.periods, result.closing)
+
+  var periods = List<Period>()
+  var standings: List<Standing> = plan.opening[..]
+  for number in 0..period_count {
+    invariant periods.size == number
+    invariant if number == 0 {
+      standings == plan.opening
+    } else {
+      periods[0].before == plan.opening and standings == periods[number - 1].after()
+    }
+
+    invariant every later in 1..number { periods[later].before == periods[later - 1].after() }
+    invariant has_true_minutes(plan, periods, standings)
+    invariant every earlier, period in periods {
+      has_true_minutes(plan, periods[..earlier], period.before)
+    }
+
+    period = Period(plan, number, standings)
+    standings = period.after()
+    periods.push(period)
+  }
+
+  Timetable { periods, closing: standings }
+}
