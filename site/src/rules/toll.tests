@@ -1,0 +1,23 @@
+import ./samples { flat_plan }
+
+test "an hour off for Hillcrest and Northgate is 68,000 person-hours" {
+  var plan = flat_plan(500)
+  plan.supply[5] = 460
+  expect Toll(Timetable(plan)) == Toll { dark: 68_000, at_risk: 0, short_periods: 0 }
+}
+
+test "a shortfall puts its share of the connected people at risk" {
+  var plan = flat_plan(500)
+  plan.supply[5] = 423
+  plan.is_protected.fill(true)
+  plan.is_protected[Int(Block.hillcrest)] = false
+
+  // With Hillcrest off, 453,000 people draw 470 MW, and a tenth of that is missing.
+  expect Toll(Timetable(plan)) == Toll { dark: 27_000, at_risk: 45_300, short_periods: 2 }
+}
+
+test "a day with no demand and no supply costs nothing" {
+  var plan = flat_plan(0)
+  plan.demand.fill(0)
+  expect Toll(Timetable(plan)).person_hours() == 0
+}
