@@ -1,5 +1,5 @@
 // Everything that the scheduler chooses. The timetable is worked out from this alone.
-import ./clock { hour_count }
+import ./clock { Hour, hour_count }
 import ./reservoir { Reservoir }
 import ./standing { Standing, Terms }
 import ./town { block_count }
@@ -17,4 +17,9 @@ pub data Plan {
   terms: Terms,
   is_protected: [Bool; block_count] = [false; block_count],
   opening: [Standing; block_count] = [Standing {}; block_count],
+}
+
+pub fn Plan.with_release(take self, hour: Hour, wanted: Int) -> Plan {
+  @reservoir.set_release(hour, wanted)
+  self
 }
