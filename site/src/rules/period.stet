@@ -18,6 +18,8 @@ pub data Period {
 
 pub fn Period.is_short(self) -> Bool { @short_kw > 0 }
 
+pub fn Period.blocks_off(self) -> List<Block> { Block.all.filter(block => @is_off[Int(block)]) }
+
 pub fn Period.after(self) -> List<Standing> {
   List.filled_by(block_count, block => @before[block].after(@is_off[block]))
 }

@@ -2,7 +2,7 @@ import ./samples { Sketch, flat_plan }
 import ./town { Block }
 
 fn blocks_off(timetable: Timetable, number: Int) -> List<Block> {
-  Block.all.filter(block => timetable.periods[number].is_off[Int(block)])
+  timetable.periods[number].blocks_off()
 }
 
 test "a gap of 40 MW is passed round the town an hour at a time" {

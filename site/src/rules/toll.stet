@@ -3,9 +3,7 @@ import ./period { Period }
 import ./timetable { Timetable }
 import ./town { Block }
 
-pub fn people_off(period: Period) -> Int {
-  Block.all.sum(block => if period.is_off[Int(block)] { block.people } else { 0 })
-}
+pub fn people_off(period: Period) -> Int { period.blocks_off().sum(block => block.people) }
 
 // Nobody can say who loses power in a period that falls short. If a tenth of the load isn't
 // covered, this counts a tenth of the people who are still connected.

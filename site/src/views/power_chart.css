@@ -1,0 +1,18 @@
+.plot { height: clamp(14rem, 29vh, 24rem) }
+
+rect { fill: var(--tone) }
+
+rect.off {
+  stroke: var(--card);
+  vector-effect: non-scaling-stroke;
+}
+
+rect.short {
+  stroke: var(--tone);
+  stroke-width: 1.5;
+  vector-effect: non-scaling-stroke;
+}
+
+rect.release { fill-opacity: 0.7 }
+
+.curve.release { stroke-width: 1.5 }

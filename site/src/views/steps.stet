@@ -1,0 +1,10 @@
+// SVG paths for hourly values. A chart is 48 periods wide, and its heights are in megawatts.
+
+// A level for each hour, joined by upright steps.
+pub fn line(levels: [Int]) -> Text {
+  var path = "M0 {levels.first() else 0}"
+  for hour, level in levels { path.add("V{level}H{hour * 2 + 2}") }
+  path
+}
+
+expect line([5, 8]) == "M0 5V5H2V8H4"

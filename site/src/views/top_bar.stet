@@ -1,0 +1,30 @@
+// The page's name, and the controls that act on the whole plan.
+import icons { Icon }
+import widgets/menus
+import ../desk
+import ../rules/scenarios { Scenario }
+
+pub view TopBar() {
+  <header class="top-bar">
+    <hgroup>
+      <h1><Icon name={icons.zap_off}/>"Blackout Turns"</h1>
+      <p>
+        "Drag the curves and spend the reservoir. What's left of the gap becomes fair turns without power."
+      </p>
+    </hgroup>
+    <div class="row">
+      <ScenarioMenu/>
+    </div>
+  </header>
+}
+
+view ScenarioMenu() {
+  <menus.Menu>
+    view label() { "Scenarios" <Icon name={icons.chevron_down}/> }
+    for scenario in Scenario.all {
+      <menus.MenuItem aria-label={scenario.label} on.click={desk.load(scenario)}>
+        <span class="scenario">{scenario.label} <small>{scenario.story}</small></span>
+      </menus.MenuItem>
+    }
+  </menus.Menu>
+}

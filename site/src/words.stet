@@ -1,0 +1,27 @@
+// How times and amounts are written.
+import ./rules/clock { period_minutes }
+
+// The time at which a period starts. Period 48 is the end of the day.
+pub fn time(period: Int) -> Text {
+  minutes = period * period_minutes
+  "{(minutes / 60).zero_pad(2)}:{(minutes % 60).zero_pad(2)}"
+}
+
+pub fn hour(number: Int) -> Text { time(number * 2) }
+
+pub fn span(from: Int, to: Int) -> Text { "{time(from)}–{time(to)}" }
+
+pub fn duration(minutes: Int) -> Text {
+  if minutes < 60 { return "{minutes} min" }
+  if minutes % 60 == 0 { "{minutes / 60} h" } else { "{minutes / 60} h {minutes % 60} min" }
+}
+
+// This rounds up, so that a small shortfall never reads as zero.
+pub fn megawatts(kw: Int) -> Text {
+  tenths = kw.ceil_div(100)
+  "{tenths / 10}.{tenths % 10} MW"
+}
+
+expect hour(7) == "07:00" and span(37, 48) == "18:30–24:00"
+expect [0, 30, 60, 150].map(duration) == ["0 min", "30 min", "1 h", "2 h 30 min"]
+expect [0, 1, 35_000, 35_210].map(megawatts) == ["0.0 MW", "0.1 MW", "35.0 MW", "35.3 MW"]
