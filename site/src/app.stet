@@ -1,3 +1,4 @@
+import ./views/outages { Outages }
 import ./views/power_chart { PowerChart }
 import ./views/top_bar { TopBar }
 import ./views/totals { Totals }
@@ -11,6 +12,7 @@ view Page() {
         <section class="card" aria-label="Curves">
           <PowerChart/>
         </section>
+        <Outages/>
       </div>
     </main>
   </div>

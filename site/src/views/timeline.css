@@ -1,0 +1,116 @@
+.timeline {
+  position: relative;
+  display: grid;
+  gap: 2px;
+}
+
+.lane { height: 1.2rem }
+
+button {
+  display: flex;
+  gap: 0.4rem;
+  align-items: center;
+  height: 100%;
+  min-height: 0;
+  padding: 0;
+  font-size: 0.8125rem;
+  line-height: 1;
+  white-space: nowrap;
+}
+
+button :global(svg) {
+  width: 0.875rem;
+  height: 0.875rem;
+  color: #566178;
+}
+
+button:hover :global(svg), .protected button, .protected button :global(svg) { color: var(--supply) }
+
+.track {
+  position: relative;
+  border-radius: 2px;
+  background: linear-gradient(to right, var(--grid) 1px, #ffffff07 1px) 0 0 / calc(100% / 8) 100%;
+}
+
+.protected .track { background: #6ee7b70f }
+
+.note {
+  position: absolute;
+  left: 0.5rem;
+  color: #6ee7b7b0;
+  font-size: 0.6875rem;
+  line-height: 1.2rem;
+}
+
+.turn {
+  position: absolute;
+  inset-block: 0;
+  container-type: inline-size;
+  border-radius: 3px;
+  background: var(--off);
+  color: #120c33;
+  font-size: 0.625rem;
+  font-weight: 600;
+  line-height: 1.2rem;
+  text-align: center;
+  white-space: nowrap;
+}
+
+.turn span {
+  display: block;
+  overflow: hidden;
+}
+
+/* A screen reader still gets the times of a turn that's too narrow to show them. */
+@container (width < 3.75rem) {
+  .turn span { opacity: 0 }
+}
+
+.surges::after {
+  content: "";
+  position: absolute;
+  inset: 15% auto 15% 100%;
+  width: min(0.5rem, 50cqw);
+  background: var(--surge);
+  clip-path: polygon(0 0, 100% 100%, 0 100%);
+}
+
+.minutes {
+  align-self: center;
+  padding-left: 0.5rem;
+  color: var(--muted-foreground);
+  font-size: 0.75rem;
+  font-variant-numeric: tabular-nums;
+  line-height: 1;
+  text-align: right;
+}
+
+.overlay {
+  position: absolute;
+  inset: 0 var(--lane-tail) 0 var(--lane-head);
+  pointer-events: none;
+}
+
+.shortfall {
+  position: absolute;
+  inset-block: 0;
+  border-inline: 1px solid var(--short);
+  background: repeating-linear-gradient(135deg, #ff4d6a70 0 2px, transparent 2px 6px);
+}
+
+.shortfall span {
+  position: absolute;
+  inset: auto -1px 100%;
+  border-radius: 3px 3px 0 0;
+  background: var(--short);
+  color: #2b040c;
+  font-size: 0.6875rem;
+  font-weight: 800;
+  line-height: 0.8rem;
+  text-align: center;
+}
+
+@media (width < 44rem) {
+  .lane { height: 1.5rem }
+  .note { line-height: 1.5rem }
+}

@@ -1,0 +1,61 @@
+// The timetable as a row of turns for each block, under the same hours as the charts.
+import icons { Icon }
+import ../desk
+import ../rules/clock { period_count }
+import ../rules/town { Block }
+import ../rules/turns { Run }
+import ../words
+import ./axes { HourScale, share_of_day }
+
+pub view Timeline() {
+  <div class="timeline">
+    for block in Block.all { <Row block={block}/> }
+    <div class="overlay">
+      for run in turns.shortfalls(desk.timetable) key run.from {
+        <div
+          class="shortfall"
+          role="img"
+          aria-label="Short {words.span(run.from, run.to)}"
+          style.left="{share_of_day(run.from)}%"
+          style.width="{share_of_day(run.to - run.from)}%"
+        >
+          <span>"!"</span>
+        </div>
+      }
+    </div>
+  </div>
+  <HourScale/>
+}
+
+view Row(block: Block) {
+  live is_protected = desk.plan.is_protected[Int(block)]
+  live minutes = desk.timetable.closing[Int(block)].minutes_off
+
+  <div class="lane" id="row-{block.name}" class.protected={@is_protected}>
+    <button
+      class="plain"
+      aria-label="Protect {block.label}"
+      aria-pressed={@is_protected}
+      on.click={desk.toggle_protection(block)}
+    >
+      <Icon name={if @is_protected { icons.shield_check } else { icons.shield }}/>
+      {block.label}
+    </button>
+    <div class="track">
+      if @is_protected { <span class="note">"Protected, so never switched off"</span> }
+      for run in turns.of_block(desk.timetable, block) key run.from { <Turn run={run}/> }
+    </div>
+    <span class="minutes">"{@minutes}" <span class="sr-only">" minutes off"</span></span>
+  </div>
+}
+
+view Turn(run: Run) {
+  <div
+    class="turn"
+    class.surges={desk.plan.terms.surge > 0 and run.to < period_count}
+    style.left="{share_of_day(run.from)}%"
+    style.width="{share_of_day(run.to - run.from)}%"
+  >
+    <span>{words.span(run.from, run.to)}</span>
+  </div>
+}
