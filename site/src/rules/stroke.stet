@@ -1,0 +1,64 @@
+// One drag of a curve, from the press to the release.
+import ./clock { Hour, hour_count }
+import ./curve { Curve }
+import ./plan { Plan }
+
+// A dragged level is a multiple of this.
+pub const step_mw = 5
+
+pub data Point { hour: Hour, mw: Int }
+
+// Returns the curve that passes closest to a point, and how many megawatts above the point it is.
+pub fn nearest(plan: Plan, curves: [Curve], point: Point) -> (Curve, Int)? {
+  curves.map(curve => (curve, curve.level(plan, point.hour) - point.mw)).min_by(it => it.1.abs())
+}
+
+// `offset` is how far above the pointer the curve was when it was picked up. Keeping that stops the
+// curve from jumping. A stroke that's `is_whole` lifts the whole curve, and any other redraws the
+// hours that it crosses.
+pub type Stroke {
+  pub readonly curve: Curve,
+  pub readonly plan: Plan,
+  before: Plan,
+  first: Point,
+  last: Point,
+  offset: Int,
+  is_whole: Bool,
+}
+
+pub fn Stroke.new(
+  plan: Plan,
+  curve: Curve,
+  at: Point,
+  offset: Int = 0,
+  is_whole: Bool = false,
+) -> Stroke {
+  Stroke { curve, plan, before: plan, first: at, last: at, offset, is_whole }
+}
+
+pub fn Stroke.move_to(edit self, point: Point) {
+  if @is_whole { @lift(snapped(point.mw - @first.mw)) } else { @draw_to(point) }
+  @last = point
+}
+
+// This starts from the first plan each time, so a curve that hits a limit gets its shape back.
+fn Stroke.lift(edit self, by_mw: Int) {
+  @plan = @before
+  for hour in 0..hour_count {
+    @curve.set(edit @plan, hour, @curve.level(@before, hour) + by_mw)
+  }
+}
+
+// A quick pointer skips hours, so those are filled in along a straight line.
+fn Stroke.draw_to(edit self, point: Point) {
+  distance = (point.hour - @last.hour).abs()
+  direction = if point.hour < @last.hour { -1 } else { 1 }
+  for step in 1..distance {
+    mw = @last.mw + (point.mw - @last.mw) * step / distance
+    @curve.set(edit @plan, @last.hour + step * direction, snapped(mw + @offset))
+  }
+
+  @curve.set(edit @plan, point.hour, snapped(point.mw + @offset))
+}
+
+fn snapped(mw: Int) -> Int { (mw + step_mw / 2).floor_div(step_mw) * step_mw }

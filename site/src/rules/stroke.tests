@@ -1,0 +1,38 @@
+import ./samples { flat_plan }
+
+test "the nearer curve is the one that's picked up" {
+  plan = flat_plan(460)
+  expect nearest(plan, [:demand, :supply], Point { hour: 3, mw: 490 }) == some((Curve.demand, 10))
+  expect nearest(plan, [:demand, :supply], Point { hour: 3, mw: 470 }) == some((Curve.supply, -10))
+}
+
+test "a curve keeps its distance from the pointer, and lands on a multiple of five" {
+  var stroke = Stroke(flat_plan(460), :demand, Point { hour: 3, mw: 490 }, offset: 10)
+  stroke.move_to(Point { hour: 3, mw: 593 })
+  expect stroke.plan.demand[2..5] == [500, 605, 500]
+}
+
+test "a quick sweep in either direction fills in the hours that it skips" {
+  var stroke = Stroke(flat_plan(460), :supply, Point { hour: 6, mw: 460 })
+  stroke.move_to(Point { hour: 9, mw: 400 })
+  expect stroke.plan.supply[5..11] == [460, 460, 440, 420, 400, 460]
+  stroke.move_to(Point { hour: 5, mw: 200 })
+  expect stroke.plan.supply[4..11] == [460, 200, 250, 300, 350, 400, 460]
+}
+
+test "a sweep of water stops where the store runs out" {
+  var stroke = Stroke(flat_plan(460, stored: 130), :release, Point { hour: 0, mw: 50 })
+  stroke.move_to(Point { hour: 0, mw: 50 })
+  stroke.move_to(Point { hour: 4, mw: 50 })
+  expect stroke.plan.reservoir.releases[..5] == [50, 50, 30, 0, 0]
+}
+
+test "a whole curve that's pushed into the ceiling gets its shape back" {
+  var plan = flat_plan(460)
+  plan.demand[12] = 700
+  var stroke = Stroke(plan, :demand, Point { hour: 3, mw: 500 }, is_whole: true)
+  stroke.move_to(Point { hour: 8, mw: 750 })
+  expect stroke.plan.demand[11..13] == [750, 800]
+  stroke.move_to(Point { hour: 8, mw: 480 })
+  expect stroke.plan.demand[11..13] == [480, 680]
+}
