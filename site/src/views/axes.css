@@ -26,6 +26,15 @@ span {
   translate: 0 -55%;
 }
 
+.cursor {
+  position: absolute;
+  z-index: 1;
+  inset-block: 0;
+  border-inline: 1px solid #ffffff45;
+  background: #ffffff14;
+  pointer-events: none;
+}
+
 @media (width < 44rem) {
   .hours span:nth-child(even) { display: none }
 }

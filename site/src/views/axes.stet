@@ -1,9 +1,24 @@
 // The scales that the charts and the timetable share.
-import ../rules/clock { period_count }
+import ../moment
+import ../rules/clock { PeriodNumber, period_count }
 import ../words
 
 // How much of a lane's width these periods take, as a percentage.
 pub fn share_of_day(periods: Int) -> F64 { F64(periods * 100) / F64(period_count) }
+
+// The period under the pointer, for an element that spans the day.
+pub fn period_at(event: PointerEvent) -> PeriodNumber {
+  (event.x / event.width * F64(period_count)).floor().to_int_clamped(0, period_count - 1)
+}
+
+// A stripe down a lane, at the period that the page is looking at.
+pub view Cursor() {
+  <div
+    class="cursor"
+    style.left="{share_of_day(moment.number)}%"
+    style.width="{share_of_day(1)}%"
+  ></div>
+}
 
 pub view HourScale() {
   <div class="lane" aria-hidden="true">

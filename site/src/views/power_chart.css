@@ -1,4 +1,4 @@
-.plot { height: clamp(14rem, 29vh, 24rem) }
+.power { height: clamp(14rem, 29vh, 24rem) }
 
 rect { fill: var(--tone) }
 

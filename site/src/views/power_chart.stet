@@ -1,40 +1,46 @@
 // Demand and supply, over a column for each period that shows where the power goes.
 import ../desk
 import ../rules/balance { Balance }
-import ../rules/clock { hour_count, hour_of, period_count }
+import ../rules/clock { hour_count, hour_of }
 import ../rules/period { Period, usual_kw }
-import ../rules/plan { max_mw }
-import ./axes { HourScale, PowerScale }
+import ../rules/plan { Plan, max_mw }
+import ../rules/timetable { Timetable }
+import ./axes { HourScale }
+import ./plot { Plot }
 import ./steps
 
 pub view PowerChart() {
-  live demand = desk.plan.demand.map(mw => Int(mw))
-  live supply = desk.plan.supply.map(mw => Int(mw))
-  live with_water =
-    List.filled_by(hour_count, hour => @supply[hour] + desk.plan.reservoir.releases[hour])
+  live with_water = List.filled_by(
+    hour_count,
+    hour => Int(desk.plan.supply[hour] + desk.plan.reservoir.releases[hour]),
+  )
+
+  // The scale leaves out a drag that's under way, so that it never shifts under the pointer.
+  live top = top_for(desk.settled)
 
   <div class="lane">
     <header>
       <h2>"The gap " <small>"MW"</small></h2>
       <Legend/>
     </header>
-    <div class="plot">
-      <PowerScale top={max_mw} step={200}/>
-      <svg
-        viewBox="0 -{max_mw} {period_count} {max_mw}"
-        preserveAspectRatio="none"
-        aria-hidden="true"
-      >
-        <g transform="scale(1 -1)">
-          for period in desk.timetable.periods key period.number { <Column period={period}/> }
-          <path class="curve release" d={steps.line(@with_water)}/>
-          <path class="curve supply" d={steps.line(@supply)}/>
-          <path class="curve demand" d={steps.line(@demand)}/>
-        </g>
-      </svg>
-    </div>
+    <Plot id="power" class="power" curves={[:supply, :demand]} top={@top} grid={200}>
+      for period in desk.timetable.periods key period.number { <Column period={period}/> }
+      <path class="curve release" d={steps.line(@with_water)}/>
+    </Plot>
   </div>
   <HourScale/>
+}
+
+// A surge, or water on top of the supply, can reach above the highest level that a curve can have.
+fn top_for(plan: Plan) -> Int {
+  var top = max_mw
+  for period in Timetable(plan).periods {
+    balance = Balance(plan, period)
+    tallest_kw = max(balance.demand_kw + balance.surge_kw, balance.available_kw)
+    top = max(top, tallest_kw.ceil_div(100_000) * 100)
+  }
+
+  top
 }
 
 view Legend() {

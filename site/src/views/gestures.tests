@@ -1,0 +1,24 @@
+// Pointer steps for the page tests.
+import test_tabs { BrowserTab, css }
+
+// Points at a level in the middle of an hour. The plot is "#power" or "#water".
+pub fn aim(tab: BrowserTab, plot: Str, hour: Int, mw: Int) {
+  box = tab.bounding_box(css(plot))
+  top = if plot == "#water" { 120.0 } else { 800.0 }
+  tab.point_at(css(plot), box.width * (F64(hour) + 0.4) / 24.0, box.height * (1.0 - F64(mw) / top))
+}
+
+pub fn drag(tab: BrowserTab, plot: Str, from: (Int, Int), to: (Int, Int)) {
+  aim(tab, plot, from.0, from.1)
+  tab.pointer_down()
+  aim(tab, plot, to.0, to.1)
+  tab.pointer_up()
+}
+
+pub fn levels(tab: BrowserTab, curve: Str, hours: [Int]) -> List<Int> {
+  hours.map(hour => {
+    level =
+      tab.attribute(css("#handle-{curve}-{hour}"), "aria-valuenow") else panic("it has no level")
+    level.to_int() else panic("its level isn't a number")
+  })
+}

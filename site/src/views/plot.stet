@@ -1,0 +1,144 @@
+// A chart whose curves can be dragged, or moved by the keys.
+import ../desk
+import ../moment
+import ../rules/clock { Hour, hour_count, hour_of, period_count }
+import ../rules/curve { Curve }
+import ../rules/stroke { Point, Stroke, nearest, step_mw }
+import ../words
+import ./axes { Cursor, PowerScale, period_at, share_of_day }
+import ./steps
+
+// How close a press has to be to a curve to pick it up, in pixels.
+const mouse_reach = 14.0
+const finger_reach = 24.0
+
+// `children` are drawn under the curves, in periods across and megawatts up. If the plot
+// `is_canvas`, a press away from its curve brings the curve there.
+pub view Plot(
+  curves: List<Curve>,
+  top: Int,
+  grid: Int,
+  is_canvas: Bool = false,
+  children: view(),
+  ...div,
+) {
+  // A second finger is ignored while this one is down.
+  var pointer: Int? = none
+  var hovered: Curve? = none
+  live held = desk.stroke?.curve
+
+  fn point_of(event: PointerEvent) -> Point {
+    mw = ((1.0 - event.y / event.height) * F64(top)).round().to_int_clamped(-top, 2 * top)
+    Point { hour: hour_of(period_at(event)), mw }
+  }
+
+  fn curve_in_reach(event: PointerEvent) -> (Curve, Int)? {
+    (curve, offset) = try nearest(desk.plan, curves, point_of(event))
+    pixels = F64(offset.abs()) * event.height / F64(top)
+    if pixels <= if event.touch { finger_reach } else { mouse_reach } {
+      (curve, offset)
+    } else {
+      none
+    }
+  }
+
+  fn press(event: PointerEvent) {
+    if event.button != 0 or @pointer is not none or desk.stroke is not none { return }
+    @pointer = event.id
+    moment.go_to(period_at(event))
+    point = point_of(event)
+    if curve_in_reach(event) is some((curve, offset)) {
+      desk.begin_stroke(Stroke(desk.plan, curve, point, offset: offset, is_whole: event.shift))
+    } else if is_canvas {
+      desk.begin_stroke(Stroke(desk.plan, curves[0], point, is_whole: event.shift))
+      desk.move_stroke(point)
+    }
+  }
+
+  fn move(event: PointerEvent) {
+    if @pointer is none { @hovered = curve_in_reach(event).map(found => found.0) }
+    if @pointer != event.id { return }
+    moment.go_to(period_at(event))
+    desk.move_stroke(point_of(event))
+  }
+
+  fn let_go(event: PointerEvent, keeps_change: Bool) {
+    if @pointer != event.id { return }
+    @pointer = none
+    curve = @held else return
+    if keeps_change { desk.finish() } else { desk.cancel() }
+    if not event.touch { Window.focus(handle_id(curve, moment.hour)) }
+  }
+
+  <div
+    class="plot"
+    class.can-drag={is_canvas or @hovered is not none}
+    on.pointerdown={press(event)}
+    on.pointermove={move(event)}
+    on.pointerup={let_go(event, true)}
+    on.pointercancel={let_go(event, false)}
+    on.pointerleave={@hovered = none}
+    ...
+  >
+    <PowerScale top={top} step={grid}/>
+    <Cursor/>
+    <svg viewBox="0 -{top} {period_count} {top}" preserveAspectRatio="none" aria-hidden="true">
+      <g transform="scale(1 -1)">
+        children()
+        for curve in curves {
+          <path
+            class="curve {curve.name}"
+            class.active={(@held else @hovered) == curve}
+            d={steps.line(curve.levels(desk.plan))}
+          />
+        }
+      </g>
+    </svg>
+    for curve in curves {
+      for hour in 0..hour_count {
+        <Handle curve={curve} hour={hour} top={top} is_held={@held == curve}/>
+      }
+    }
+  </div>
+}
+
+fn handle_id(curve: Curve, hour: Int) -> HtmlName { "handle-{curve.name}-{hour}" }
+
+// Tab stops once on each curve, at the hour that the page is looking at.
+view Handle(curve: Curve, hour: Hour, top: Int, is_held: Bool) {
+  live level = curve.level(desk.plan, hour)
+
+  fn press_key(event: KeyEvent) {
+    match event.key {
+      "ArrowUp" => desk.set_level(curve, hour, @level + step_mw)
+      "ArrowDown" => desk.set_level(curve, hour, @level - step_mw)
+      "PageUp" => desk.set_level(curve, hour, @level + 10 * step_mw)
+      "PageDown" => desk.set_level(curve, hour, @level - 10 * step_mw)
+      "ArrowLeft" => Window.focus(handle_id(curve, max(hour - 1, 0)))
+      "ArrowRight" => Window.focus(handle_id(curve, min(hour + 1, hour_count - 1)))
+      else => return
+    }
+
+    event.prevent_default()
+  }
+
+  <div
+    id={handle_id(curve, hour)}
+    class="handle {curve.name}"
+    class.held={is_held and hour == moment.hour}
+    role="slider"
+    tabindex={if hour == moment.hour { 0 } else { -1 }}
+    aria-label="{curve.label} at {words.hour(hour)}"
+    aria-orientation="vertical"
+    aria-valuemin="0"
+    aria-valuemax={curve.limit}
+    aria-valuenow={@level}
+    aria-valuetext="{@level} MW"
+    style.left="{share_of_day(hour * 2 + 1)}%"
+    style.bottom="{F64(@level * 100) / F64(top)}%"
+    on.focus={moment.go_to_hour(hour)}
+    on.keydown={press_key(event)}
+  >
+    <span>"{@level} MW"</span>
+  </div>
+}

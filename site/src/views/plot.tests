@@ -1,0 +1,51 @@
+import test_tabs { css, open_tab }
+import ./gestures { aim, drag, levels }
+
+with test_tabs
+
+test "the timetable follows the supply while it's being dragged" {
+  tab = open_tab("/")
+  aim(tab, "#power", 2, 480)
+  tab.pointer_down()
+  aim(tab, "#power", 2, 310)
+  expect tab.texts(css("#row-hillcrest .turn"))[0] == "02:00–03:00"
+  tab.pointer_up()
+  aim(tab, "#power", 5, 100)
+  expect levels(tab, "supply", [1, 2, 3, 5]) == [480, 310, 480, 480]
+  expect tab.is_focused("Supply at 02:00")
+}
+
+test "a sweep redraws the hours that it crosses, and only on its own curve" {
+  tab = open_tab("/")
+  drag(tab, "#power", (0, 360), (3, 660))
+  expect levels(tab, "demand", [0, 1, 2, 3, 4]) == [360, 460, 560, 660, 325]
+  expect levels(tab, "supply", [1, 2]) == [480, 480]
+}
+
+test "a drag with Shift held moves the whole curve" {
+  tab = open_tab("/")
+  tab.key_down("shift")
+  drag(tab, "#power", (2, 480), (2, 580))
+  expect levels(tab, "supply", [0, 12, 19]) == [580, 680, 500]
+}
+
+test "a click on a curve, or a drag that misses both, changes nothing" {
+  tab = open_tab("/")
+  aim(tab, "#power", 2, 490)
+  tab.pointer_down()
+  tab.pointer_up()
+  drag(tab, "#power", (2, 100), (3, 480))
+  expect levels(tab, "supply", [2, 3]) == [480, 480] and levels(tab, "demand", [2, 3]) == [320, 315]
+}
+
+test "the keys move along a curve and change it, as far as its limits" {
+  tab = open_tab("/")
+  tab.press_in("Demand at 19:00", "up")
+  tab.press("left")
+  tab.press("down")
+  expect levels(tab, "demand", [18, 19]) == [695, 715]
+  for _ in 0..3 { tab.press("pageup") }
+  expect levels(tab, "demand", [18]) == [800]
+  tab.press_in("Supply at 23:00", "right")
+  expect tab.is_focused("Supply at 23:00")
+}
