@@ -1,7 +1,10 @@
+import widgets/tooltips
 import ./views/outages { Outages }
 import ./views/power_chart { PowerChart }
 import ./views/top_bar { TopBar }
 import ./views/totals { Totals }
+import ./views/water_chart { WaterChart }
+import ./views/worth_chart { Advice, WorthChart }
 
 view Page() {
   <div class="page dark">
@@ -11,9 +14,13 @@ view Page() {
       <div class="board">
         <section class="card" aria-label="Curves">
           <PowerChart/>
+          <WaterChart/>
+          <WorthChart/>
+          <Advice/>
         </section>
         <Outages/>
       </div>
     </main>
+    <tooltips.Tooltips/>
   </div>
 }

@@ -7,4 +7,8 @@ pub fn line(levels: [Int]) -> Text {
   path
 }
 
+// The area under that line.
+pub fn area(levels: [Int]) -> Text { "{line(levels)}V0H0Z" }
+
 expect line([5, 8]) == "M0 5V5H2V8H4"
+expect area([5, 8]) == "M0 5V5H2V8H4V0H0Z"

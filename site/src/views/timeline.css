@@ -4,12 +4,13 @@
   gap: 2px;
 }
 
-.lane { height: 1.2rem }
+.lane { height: 1.125rem }
 
 button {
   display: flex;
   gap: 0.4rem;
   align-items: center;
+  justify-content: start;
   height: 100%;
   min-height: 0;
   padding: 0;
@@ -39,11 +40,12 @@ button:hover :global(svg), .protected button, .protected button :global(svg) { c
   left: 0.5rem;
   color: #6ee7b7b0;
   font-size: 0.6875rem;
-  line-height: 1.2rem;
+  line-height: 1.125rem;
 }
 
 .turn {
   position: absolute;
+  z-index: 1;
   inset-block: 0;
   container-type: inline-size;
   border-radius: 3px;
@@ -51,7 +53,7 @@ button:hover :global(svg), .protected button, .protected button :global(svg) { c
   color: #120c33;
   font-size: 0.625rem;
   font-weight: 600;
-  line-height: 1.2rem;
+  line-height: 1.125rem;
   text-align: center;
   white-space: nowrap;
 }

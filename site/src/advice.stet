@@ -1,0 +1,14 @@
+// What each hour's water is worth in the plan that's showing.
+import ./desk
+import ./moment
+import ./rules/worth { Worth }
+
+pub live released = worth.of_released(desk.plan)
+pub live next_lots = worth.of_next_lot(desk.plan)
+pub live best_released = worth.best(@released)
+pub live best_next = worth.best(@next_lots)
+
+pub fn release(lot: Worth) {
+  desk.set_level(:release, lot.hour, desk.plan.reservoir.releases[lot.hour] + lot.mwh)
+  moment.go_to_hour(lot.hour)
+}

@@ -1,0 +1,62 @@
+.lane { margin-top: 0.5rem }
+
+.water { height: clamp(5rem, 9vh, 9rem) }
+
+.flow-area {
+  fill: var(--water);
+  fill-opacity: 0.3;
+}
+
+.gauge {
+  display: flex;
+  gap: 0.6rem;
+  align-items: center;
+  margin-top: 0.3rem;
+}
+
+.tank {
+  display: flex;
+  flex: none;
+  align-items: end;
+  width: 1.6rem;
+  height: 3.1rem;
+  overflow: hidden;
+  border: 1.5px solid #566178;
+  border-top: 0;
+  border-radius: 0 0 0.5rem 0.5rem;
+}
+
+.tank div {
+  width: 100%;
+  background: linear-gradient(#7cc8fb, var(--water) 3px, #1a6fb0);
+  transition: height 0.15s;
+}
+
+p {
+  width: 4.5rem;
+  margin: 0;
+  color: var(--muted-foreground);
+  font-size: 0.75rem;
+  line-height: 1.2;
+}
+
+b {
+  display: block;
+  color: var(--water);
+  font-size: 1.25rem;
+  font-variant-numeric: tabular-nums;
+}
+
+.spent b { color: var(--surge) }
+
+@media (width < 44rem) {
+  header {
+    display: flex;
+    align-items: center;
+    justify-content: space-between;
+  }
+
+  .tank { height: 1.75rem }
+  p { width: auto }
+  b { display: inline }
+}

@@ -1,0 +1,75 @@
+.lane { margin-top: 0.875rem }
+
+.next { --tone: #b9c6dc }
+
+.lane .legend {
+  gap: 0 0.875rem;
+  margin-top: 0.1rem;
+}
+
+.worths {
+  display: flex;
+  height: 3.75rem;
+}
+
+.worths button {
+  position: relative;
+  flex: 1;
+  min-width: 0;
+  height: 100%;
+  padding: 0;
+  border-radius: 3px;
+  opacity: 1;
+}
+
+.worths button:hover { background: var(--grid) }
+
+.worths span {
+  position: absolute;
+  width: 34%;
+  min-height: 1px;
+  border-radius: 2px;
+  background: var(--tone);
+}
+
+.worths .release { left: 14% }
+
+.worths .next {
+  right: 14%;
+  opacity: 0.55;
+}
+
+.worths .harmful { background: var(--short) }
+
+.worths .best {
+  outline: 1px solid #ffffff70;
+  outline-offset: 1px;
+  background: #ffffff10;
+}
+
+.best .next {
+  background: white;
+  opacity: 1;
+}
+
+.advice {
+  display: flex;
+  flex-wrap: wrap;
+  gap: 0.5rem 0.75rem;
+  align-items: center;
+  margin-top: 0.75rem;
+  padding: 0.45rem 0.75rem;
+  border-radius: var(--radius);
+  background: #38a9f517;
+}
+
+.advice > :global(svg) {
+  width: 1.375rem;
+  height: 1.375rem;
+  color: var(--water);
+}
+
+.advice > div:first-of-type { flex: 1 1 16rem }
+.advice .row { --gap: 0.375rem }
+.advice p { margin: 0 }
+.advice .muted { font-size: 0.75rem }

@@ -1,0 +1,110 @@
+// Two bars for each hour: what its water spares now, and what one more lot would spare.
+import icons { Icon }
+import ../advice
+import ../desk
+import ../rules/clock { hour_count }
+import ../rules/worth { Worth }
+import ../words
+
+pub view WorthChart() {
+  live amounts = (advice.released + advice.next_lots).map(worth => worth.spared)
+  live highest = max(1, @amounts.max() else 0)
+  live lowest = min(0, @amounts.min() else 0)
+
+  <div class="lane">
+    <header>
+      <h2>"Who it spares"</h2>
+      <ul class="legend">
+        <li class="release">"Water released"</li>
+        <li class="next">"With more water"</li>
+      </ul>
+    </header>
+    <div class="plot worths">
+      for hour in 0..hour_count {
+        lot = advice.next_lots[hour]
+        <button
+          class="plain"
+          id="worth-{hour}"
+          class.best={advice.best_next?.hour == hour}
+          aria-label="Release more at {words.hour(hour)}"
+          aria-disabled={lot.mwh == 0}
+          tabindex="-1"
+          data-tip={describe(advice.released[hour], lot)}
+          on.click={advice.release(lot)}
+        >
+          <Bar
+            kind="release"
+            spared={advice.released[hour].spared}
+            lowest={@lowest}
+            highest={@highest}
+          />
+          <Bar kind="next" spared={lot.spared} lowest={@lowest} highest={@highest}/>
+        </button>
+      }
+    </div>
+  </div>
+}
+
+view Bar(kind: Literal, spared: Int, lowest: Int, highest: Int) {
+  range = F64(highest - lowest)
+
+  <span
+    class={kind}
+    class.harmful={spared < 0}
+    style.bottom="{F64((min(spared, 0) - lowest) * 100) / range}%"
+    style.height="{F64(spared.abs() * 100) / range}%"
+  ></span>
+}
+
+fn effect(spared: Int) -> Text {
+  if spared == 0 { return "spares nobody" }
+  "{if spared > 0 { "spares" } else { "costs" }} {spared.abs().with_commas()} person-hours"
+}
+
+fn describe(released: Worth, lot: Worth) -> Text {
+  var text = "{words.hour(lot.hour)}."
+  if released.mwh > 0 {
+    text.add(" Its {released.mwh} MWh {effect(released.spared)}.")
+  }
+
+  if lot.mwh == 0 { return "{text} No more can be released." }
+  "{text} Adding {lot.mwh} MWh {effect(lot.spared)}."
+}
+
+pub view Advice() {
+  <div class="advice">
+    <Icon name={icons.droplets}/>
+    <div>
+      <p id="best-next">
+        if advice.best_next is some(best) {
+          <b>"{words.hour(best.hour)} is the best hour for more water."</b>
+          " Adding {best.mwh} MWh {effect(best.spared)}."
+        } else if desk.toll.person_hours() == 0 {
+          <b>"Nobody loses power,"</b> " so no more water is needed."
+        } else if desk.plan.reservoir.left() == 0 {
+          <b>"No water is left."</b> " Lower one hour to raise another."
+        } else {
+          <b>"No single lot of water would spare anyone."</b> " Try drawing several hours."
+        }
+      </p>
+      <p id="best-released" class="muted">
+        if advice.best_released is some(best) {
+          "Of the water that's released, {words.hour(best.hour)} does the most. It {effect(best.spared)}."
+        } else if desk.plan.reservoir.released() == 0 {
+          "None is released yet. Draw on the water chart, or press a bar."
+        } else {
+          "No one hour of the water that's released spares anyone."
+        }
+      </p>
+    </div>
+    <div class="row">
+      <button
+        class="primary small"
+        disabled={advice.best_next is none}
+        on.click={if advice.best_next is some(best) { advice.release(best) }}
+      >
+        "Release it"
+      </button>
+    </div>
+  </div>
+}

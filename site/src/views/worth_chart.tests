@@ -1,0 +1,32 @@
+import test_tabs { css, open_tab }
+import ./gestures { levels }
+
+with test_tabs
+
+test "the best hour's water takes what it promised off the total" {
+  tab = open_tab("/")
+  expect tab.texts(css("#dark")) == ["1,454,500"]
+  expect tab.texts(css("#best-next"))
+    == ["22:00 is the best hour for more water. Adding 40 MWh spares 55,500 person-hours."]
+  expect tab.attribute(css(".best"), "id") == "worth-22"
+  tab.click("Release it")
+  expect levels(tab, "release", [22]) == [40]
+  expect tab.texts(css("#dark")) == ["1,399,000"]
+}
+
+// With 690 MW for a demand of 710, Hillcrest's 27,000 people are off for the hour. That's all,
+// since the next hour has room for the surge.
+test "one small gap makes its hour the best, before and after the water goes there" {
+  tab = open_tab("/")
+  tab.click("Scenarios")
+  tab.click("Ordinary day")
+  expect tab.texts(css("#best-next")) == ["Nobody loses power, so no more water is needed."]
+  tab.press_in("Supply at 19:00", "pagedown")
+  expect tab.attribute(css("#worth-19"), "data-tip")
+    == "19:00. Adding 40 MWh spares 27,000 person-hours."
+  expect tab.attribute(css("#worth-18"), "data-tip") == "18:00. Adding 40 MWh spares nobody."
+  tab.click("Release more at 19:00")
+  expect tab.texts(css("#dark")) == ["0"]
+  expect tab.texts(css("#best-released"))
+    == ["Of the water that's released, 19:00 does the most. It spares 27,000 person-hours."]
+}
