@@ -1,4 +1,5 @@
 import widgets/tooltips
+import ./commands
 import ./views/outages { Outages }
 import ./views/power_chart { PowerChart }
 import ./views/top_bar { TopBar }
@@ -7,7 +8,7 @@ import ./views/water_chart { WaterChart }
 import ./views/worth_chart { Advice, WorthChart }
 
 view Page() {
-  <div class="page dark">
+  <div class="page dark" on.keydown={commands.press(event)}>
     <TopBar/>
     <main>
       <Totals/>

@@ -1,4 +1,6 @@
 // The plan that's on the scheduler's desk, and what follows from it.
+import storage
+import extra/undo
 import ./rules/clock { Hour }
 import ./rules/curve { Curve }
 import ./rules/plan { Plan }
@@ -8,20 +10,46 @@ import ./rules/timetable { Timetable }
 import ./rules/toll { Toll }
 import ./rules/town { Block }
 
-// `settled` is the plan without any drag that's under way.
-pub var settled = Scenario.breakdown.plan()
+live saved = storage.slot("blackout-turns", Scenario.breakdown.plan(), on.outside_change: forget())
+var history = undo.History<Plan>.new()
 pub var stroke: Stroke? = none
 
+// `settled` is the plan without any drag that's under way.
+pub live settled = @saved.value
 pub live plan: Plan = @stroke?.plan else @settled
 pub live timetable = Timetable(@plan)
 pub live toll = Toll(@timetable)
+pub live can_undo = @history.can_undo()
+pub live can_redo = @history.can_redo()
 
-// Every change ends here. It's made to the plan that's showing, so it takes in any drag so far.
+// Every change ends here, as one step for Undo. It's made to the plan that's showing, so it takes
+// in any drag so far.
 fn change(make_change: fn(edit Plan)) {
   var next = copy @plan
   make_change(edit next)
   cancel()
-  @settled = next
+  if next == @settled { return }
+  @history.record(@settled)
+  @saved.set(next)
+}
+
+// In the middle of a drag, it's the drag that's undone.
+pub fn go_back() {
+  if @stroke is not none { return cancel() }
+  var earlier = copy @settled
+  if @history.undo(edit earlier) { @saved.set(earlier) }
+}
+
+pub fn go_forward() {
+  cancel()
+  var later = copy @settled
+  if @history.redo(edit later) { @saved.set(later) }
+}
+
+// Once another tab has changed the plan, a drag or an Undo from this one would erase its work.
+fn forget() {
+  cancel()
+  @history.clear()
 }
 
 pub fn cancel() { @stroke = none }

@@ -1,4 +1,5 @@
 // Everything that the scheduler chooses. The timetable is worked out from this alone.
+import json { Json }
 import ./clock { Hour, hour_count }
 import ./reservoir { Reservoir }
 import ./standing { Standing, Terms }
@@ -18,6 +19,8 @@ pub data Plan {
   is_protected: [Bool; block_count] = [false; block_count],
   opening: [Standing; block_count] = [Standing {}; block_count],
 }
+
+pub Plan is Json
 
 pub fn Plan.with_release(take self, hour: Hour, wanted: Int) -> Plan {
   @reservoir.set_release(hour, wanted)

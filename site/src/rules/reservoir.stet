@@ -1,5 +1,6 @@
 // The stored water, and the curve that releases it. A megawatt that's released for one hour of the
 // curve uses one megawatt-hour of the store.
+import json { Json }
 import ./clock { Hour, hour_count }
 
 pub const max_stored_mwh = 1000
@@ -11,6 +12,8 @@ pub type Release = Int where 0 <= it <= turbine_mw
 // No other file can write these fields, so no handler can overdraw a reservoir.
 pub type Reservoir { pub readonly stored: Stored, pub readonly releases: [Release; hour_count] }
   claim @releases.sum() <= @stored
+
+pub Reservoir is Json
 
 pub fn Reservoir.new(stored: Stored) -> Reservoir {
   claim result.stored == stored and result.released() == 0

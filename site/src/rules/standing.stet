@@ -1,5 +1,6 @@
 // What the scheduler remembers about a block from one period to the next, and the terms that decide
 // whether it's eligible.
+import json { Json }
 import ./clock { period_minutes }
 import ./rotation { Status }
 
@@ -12,10 +13,12 @@ pub type Percent = Int where 0 <= it <= 100
 // A turn lasts for `turn` minutes at most, and is followed by at least `rest` minutes of power. In
 // its first period back, a block draws `surge` percent more than usual.
 pub data Terms { turn: Span, rest: Span, surge: Percent }
+pub Terms is Json
 
 // `streak` is how long the block has been off, or on. It stops counting at the longest span, since
 // no term looks further back than that.
 pub data Standing { minutes_off: Size = 0, is_off: Bool = false, streak: Span = longest_span }
+pub Standing is Json
 
 pub fn Standing.status(self, terms: Terms, is_protected: Bool) -> Status {
   if is_protected { return :protected }
