@@ -2,6 +2,7 @@ import widgets/tooltips
 import ./commands
 import ./views/outages { Outages }
 import ./views/power_chart { PowerChart }
+import ./views/settings { Settings }
 import ./views/top_bar { TopBar }
 import ./views/totals { Totals }
 import ./views/water_chart { WaterChart }
@@ -20,6 +21,9 @@ view Page() {
           <Advice/>
         </section>
         <Outages/>
+      </div>
+      <div class="side">
+        <Settings/>
       </div>
     </main>
     <tooltips.Tooltips/>

@@ -12,11 +12,15 @@ import ./rules/town { Block }
 
 live saved = storage.slot("blackout-turns", Scenario.breakdown.plan(), on.outside_change: forget())
 var history = undo.History<Plan>.new()
+
+// A drag of a curve is a `stroke`, and a drag of a slider is a `draft`. Either one shows at once,
+// but isn't saved until it's finished.
 pub var stroke: Stroke? = none
+var draft: Plan? = none
 
 // `settled` is the plan without any drag that's under way.
 pub live settled = @saved.value
-pub live plan: Plan = @stroke?.plan else @settled
+pub live plan: Plan = @stroke?.plan else @draft else @settled
 pub live timetable = Timetable(@plan)
 pub live toll = Toll(@timetable)
 pub live can_undo = @history.can_undo()
@@ -35,7 +39,7 @@ fn change(make_change: fn(edit Plan)) {
 
 // In the middle of a drag, it's the drag that's undone.
 pub fn go_back() {
-  if @stroke is not none { return cancel() }
+  if @stroke is not none or @draft is not none { return cancel() }
   var earlier = copy @settled
   if @history.undo(edit earlier) { @saved.set(earlier) }
 }
@@ -52,7 +56,17 @@ fn forget() {
   @history.clear()
 }
 
-pub fn cancel() { @stroke = none }
+pub fn cancel() {
+  @stroke = none
+  @draft = none
+}
+
+// Each preview starts from the settled plan, so a slider that's pulled back loses nothing.
+pub fn preview(make_change: fn(edit Plan)) {
+  var next = copy @settled
+  make_change(edit next)
+  @draft = if next == @settled { none } else { next }
+}
 
 pub fn finish() {
   change(_ => {})

@@ -1,0 +1,40 @@
+import test_tabs { css, open_tab }
+import ./gestures { levels }
+
+with test_tabs
+
+test "a store that's too small shrinks each release, and Undo brings them back" {
+  tab = open_tab("/")
+  tab.type("Stored water", "120")
+  expect levels(tab, "release", [7, 8, 17]) == [10, 20, 30]
+  expect tab.texts(css("#water-left")) == ["0 of 120 MWh left"]
+  tab.click("Undo")
+  expect levels(tab, "release", [7, 8, 17]) == [20, 40, 60]
+}
+
+test "a reservoir may hold nothing" {
+  tab = open_tab("/")
+  tab.type("Stored water", "0")
+  expect tab.texts(css("#water-left")) == ["0 of 0 MWh left"]
+}
+
+test "a shorter turn ends Hillcrest's first outage sooner, and is saved" {
+  tab = open_tab("/")
+  tab.type("Longest turn", "30")
+  tab.reload()
+  expect tab.texts(css("#row-hillcrest .turn"))[0] == "07:00–07:30"
+  expect tab.texts(css(".settings b")) == ["360 MWh", "+30%", "30 min", "2 h"]
+}
+
+test "a shorter rest leaves enough blocks eligible to cover the peak" {
+  tab = open_tab("/")
+  tab.type("Rest after a turn", "30")
+  expect tab.texts(css("#short")) == ["0 min"]
+}
+
+test "with no surge, none is drawn" {
+  tab = open_tab("/")
+  expect tab.count(css("rect.surge")) > 0 and tab.count(css(".surges")) > 0
+  tab.type("Restart surge", "0")
+  expect tab.count(css("rect.surge")) == 0 and tab.count(css(".surges")) == 0
+}
