@@ -1,5 +1,7 @@
+import widgets/toasts
 import widgets/tooltips
 import ./commands
+import ./views/ledger { Ledger }
 import ./views/outages { Outages }
 import ./views/power_chart { PowerChart }
 import ./views/settings { Settings }
@@ -23,9 +25,11 @@ view Page() {
         <Outages/>
       </div>
       <div class="side">
+        <Ledger/>
         <Settings/>
       </div>
     </main>
+    <toasts.ToastList/>
     <tooltips.Tooltips/>
   </div>
 }

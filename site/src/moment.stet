@@ -1,8 +1,10 @@
 // The time of day that the page is looking at.
+import ./desk
 import ./rules/clock { Hour, PeriodNumber, first_period_of, hour_of }
 
 pub var number: PeriodNumber = first_period_of(19)
 pub live hour = hour_of(@number)
+pub live period = desk.timetable.periods[@number]
 
 pub fn go_to(period: PeriodNumber) { @number = period }
 

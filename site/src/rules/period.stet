@@ -34,7 +34,7 @@ fn surge_kw(usual: Size, surge: Percent) -> Size {
 }
 
 // What a block takes if it has power. It surges if it was off in the period before.
-pub fn draw_kw(plan: Plan, number: PeriodNumber, block: Block, was_off: Bool) -> Size {
+fn draw_kw(plan: Plan, number: PeriodNumber, block: Block, was_off: Bool) -> Size {
   usual = usual_kw(block, plan.demand[hour_of(number)])
   if was_off { usual + surge_kw(usual, plan.terms.surge) } else { usual }
 }
@@ -43,7 +43,7 @@ pub fn available_kw(plan: Plan, number: PeriodNumber) -> Int {
   (plan.supply[hour_of(number)] + plan.reservoir.releases[hour_of(number)]) * 1000
 }
 
-pub fn contenders(plan: Plan, number: PeriodNumber, before: [Standing]) -> List<Contender> {
+fn contenders(plan: Plan, number: PeriodNumber, before: [Standing]) -> List<Contender> {
   require before.size == block_count
 
   List.filled_by(block_count, block => Contender {
@@ -51,6 +51,12 @@ pub fn contenders(plan: Plan, number: PeriodNumber, before: [Standing]) -> List<
     minutes_off: before[block].minutes_off,
     draw_kw: draw_kw(plan, number, Block.all[block], before[block].is_off),
   })
+}
+
+// The eligible blocks that still have power, in the order that they'd lose it.
+pub fn Period.next_in_line(self, plan: Plan) -> List<Block> {
+  waiting = rotation.queue(contenders(plan, @number, @before)).filter(block => not @is_off[block])
+  waiting.map(block => Block.all[block])
 }
 
 pub fn Period.new(plan: Plan, number: PeriodNumber, take before: List<Standing>) -> Period {

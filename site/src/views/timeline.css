@@ -46,6 +46,7 @@ button:hover :global(svg), .protected button, .protected button :global(svg) { c
 .turn {
   position: absolute;
   z-index: 1;
+  pointer-events: none;
   inset-block: 0;
   container-type: inline-size;
   border-radius: 3px;
@@ -90,7 +91,6 @@ button:hover :global(svg), .protected button, .protected button :global(svg) { c
 .overlay {
   position: absolute;
   inset: 0 var(--lane-tail) 0 var(--lane-head);
-  pointer-events: none;
 }
 
 .shortfall {

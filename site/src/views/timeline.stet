@@ -1,16 +1,18 @@
 // The timetable as a row of turns for each block, under the same hours as the charts.
 import icons { Icon }
 import ../desk
+import ../moment
 import ../rules/clock { period_count }
 import ../rules/town { Block }
 import ../rules/turns { Run }
 import ../words
-import ./axes { HourScale, share_of_day }
+import ./axes { Cursor, HourScale, period_at, share_of_day }
 
 pub view Timeline() {
   <div class="timeline">
     for block in Block.all { <Row block={block}/> }
-    <div class="overlay">
+    <div class="overlay" on.click={moment.go_to(period_at(event))}>
+      <Cursor/>
       for run in turns.shortfalls(desk.timetable) key run.from {
         <div
           class="shortfall"

@@ -1,0 +1,60 @@
+import test_tabs { BrowserTab, css, open_tab }
+import ./gestures { levels }
+
+with test_tabs
+
+fn enter(tab: BrowserTab, field: Str, text: Str) {
+  tab.type(field, text)
+  tab.press("enter")
+}
+
+// Eight blocks with 49% of 710 MW are off. The five that come back have 32%, and surge by 30% of
+// that.
+test "the sum for the period that falls short" {
+  tab = open_tab("/")
+  expect tab.texts(css(".ledger h2")) == ["The sum for 19:00–19:30"]
+  expect tab.texts(css("#surge *")) == ["+ Restart surge", "68.2 MW"]
+  expect tab.texts(css("#shed *")) == ["− 8 blocks off", "347.9 MW"]
+  expect tab.texts(css("#result *")) == ["= Still short", "10.3 MW"]
+  expect tab.has_text(css("#queue"), "Nobody else can go off.")
+}
+
+test "the sum for the first outage, and who's next" {
+  tab = open_tab("/")
+  tab.focus("Demand at 07:00")
+  expect ["Demand", "Supply", "Water"].map(curve => tab.value("{curve} in this hour"))
+    == ["530", "480", "20"]
+  expect tab.texts(css("#shed *")) == ["− 1 block off", "31.8 MW"]
+  expect tab.texts(css("#result *")) == ["= To spare", "1.8 MW"]
+  expect tab.texts(css("#queue"))
+    == ["Next in line: Northgate (0 min), Orchard (0 min), College (0 min)."]
+}
+
+test "a typed level is exact, and one that's too high is explained" {
+  tab = open_tab("/")
+  enter(tab, "Supply in this hour", "437")
+  enter(tab, "Demand in this hour", "9000")
+  expect levels(tab, "supply", [19]) == [437] and tab.value("Demand in this hour") == "800"
+  expect tab.is_visible("Demand can be from 0 to 800 MW, so it's now 800 MW.")
+}
+
+test "typing more water than there is releases what's left" {
+  tab = open_tab("/")
+  tab.type("Stored water", "250")
+  enter(tab, "Water in this hour", "100")
+  expect tab.value("Water in this hour") == "30"
+  expect tab.is_visible("The reservoir only has enough for 30 MW in this hour.")
+}
+
+test "what isn't a number changes nothing" {
+  tab = open_tab("/")
+  enter(tab, "Supply in this hour", each("", "lots", "4.5"))
+  expect levels(tab, "supply", [19]) == [400] and tab.is_disabled("Undo")
+}
+
+test "a level that's left half typed goes to the hour that it was typed for" {
+  tab = open_tab("/")
+  tab.type("Supply in this hour", "555")
+  tab.focus("Demand at 07:00")
+  expect levels(tab, "supply", [7, 19]) == [480, 555]
+}
