@@ -7,6 +7,7 @@ import ./views/power_chart { PowerChart }
 import ./views/settings { Settings }
 import ./views/top_bar { TopBar }
 import ./views/totals { Totals }
+import ./views/town_map { TownMap }
 import ./views/water_chart { WaterChart }
 import ./views/worth_chart { Advice, WorthChart }
 
@@ -25,6 +26,7 @@ view Page() {
         <Outages/>
       </div>
       <div class="side">
+        <TownMap/>
         <Ledger/>
         <Settings/>
       </div>

@@ -77,6 +77,7 @@ view Level(curve: Curve, sign: Str) {
         inputmode="numeric"
         aria-label="{curve.label} in this hour"
         value={@level}
+        on.focus={moment.pause()}
         on.change={enter(value)}
       />
       " MW"
