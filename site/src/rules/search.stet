@@ -1,0 +1,74 @@
+// Looks for a better way to spend the water, by moving it from hour to hour and keeping each move
+// that helps. It works in small steps, so the page can show it. It may not find the best way of
+// all.
+import ./clock { Hour, hour_count }
+import ./plan { Plan }
+import ./reservoir { Reservoir, turbine_mw }
+import ./timetable { Timetable }
+import ./toll { Toll }
+
+const amounts = [40, 20, 10, 5]
+const round_count = 3
+
+// A lower cost is better. Shortfalls matter most, then outages, and then the water that's used.
+fn cost_of(plan: Plan) -> (Int, Int, Int) {
+  toll = Toll(Timetable(plan))
+  (toll.at_risk, toll.dark, plan.reservoir.released())
+}
+
+pub type Search { pub readonly plan: Plan, cost: (Int, Int, Int), steps_taken: Size = 0 }
+
+pub fn Search.new(plan: Plan) -> Search {
+  var search = Search { plan, cost: cost_of(plan) }
+  search.consider(leveled(plan))
+  search
+}
+
+pub fn Search.is_done(self) -> Bool { @steps_taken >= round_count * hour_count }
+
+// Each step works on one hour. It tries giving water back to the store, passing it to each other
+// hour, and taking more from the store.
+pub fn Search.step(edit self) {
+  hour = @steps_taken % hour_count
+  @steps_taken += 1
+  for amount in amounts {
+    @consider(with_more(@plan, hour, -amount))
+    for other in 0..hour_count {
+      if other == hour or @plan.reservoir.releases[hour] < amount { continue }
+      @consider(with_more(with_more(@plan, hour, -amount), other, amount))
+    }
+
+    @consider(with_more(@plan, hour, amount))
+  }
+}
+
+fn Search.consider(edit self, proposal: Plan) {
+  if proposal == @plan { return }
+  cost = cost_of(proposal)
+  if cost < @cost { (@plan, @cost) = (proposal, cost) }
+}
+
+fn with_more(plan: Plan, hour: Hour, mwh: Int) -> Plan {
+  plan.with_release(hour, plan.reservoir.releases[hour] + mwh)
+}
+
+// The obvious way to spend the water, which is to keep pouring it into the deepest gap.
+fn leveled(plan: Plan) -> Plan {
+  var poured = Plan { ..plan, reservoir: Reservoir(plan.reservoir.stored) }
+  while poured.reservoir.left() > 0 {
+    poured = with_more(poured, deepest_gap(poured) else break, 5)
+  }
+
+  poured
+}
+
+// An hour whose turbines are already at their limit is left out.
+fn deepest_gap(plan: Plan) -> Hour? {
+  var deepest: Hour? = none, depth = 0
+  for hour, release in plan.reservoir.releases {
+    gap = plan.demand[hour] - plan.supply[hour] - release
+    if gap > depth and release < turbine_mw { (deepest, depth) = (hour, gap) }
+  }
+
+  deepest
+}
