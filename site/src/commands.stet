@@ -7,7 +7,7 @@ pub type Action = undo | redo | cancel
 pub const all: List<Command<Action>> = [
   Command { id: Action.undo, label: "Undo", keys: "mod+z" },
   Command { id: Action.redo, label: "Redo", keys: "mod+shift+z" },
-  Command { id: Action.cancel, label: "Let go of a curve without changing it", keys: "escape" },
+  Command { id: Action.cancel, label: "Drop a drag or a search that's under way", keys: "escape" },
 ]
 
 var listener = shortcuts.Listener()

@@ -1,33 +1,43 @@
 // The plan that's on the scheduler's desk, and what follows from it.
 import storage
 import extra/undo
+import widgets/toasts
 import ./rules/clock { Hour }
 import ./rules/curve { Curve }
 import ./rules/plan { Plan }
 import ./rules/scenarios { Scenario }
+import ./rules/search { Search }
 import ./rules/stroke { Point, Stroke }
 import ./rules/timetable { Timetable }
 import ./rules/toll { Toll }
 import ./rules/town { Block }
 
+// A change that's under way shows at once, but isn't saved until it's finished.
+type Work = idle | dragging(Stroke) | sliding(Plan) | searching(Search)
+
 live saved = storage.slot("blackout-turns", Scenario.breakdown.plan(), on.outside_change: forget())
 var history = undo.History<Plan>.new()
+var work = Work.idle
 
-// A drag of a curve is a `stroke`, and a drag of a slider is a `draft`. Either one shows at once,
-// but isn't saved until it's finished.
-pub var stroke: Stroke? = none
-var draft: Plan? = none
-
-// `settled` is the plan without any drag that's under way.
+// `settled` is the plan without any change that's under way.
 pub live settled = @saved.value
-pub live plan: Plan = @stroke?.plan else @draft else @settled
+
+pub live plan: Plan = match @work {
+  :idle => @settled
+  :dragging(stroke) => stroke.plan
+  :sliding(draft) => draft
+  :searching(search) => search.plan
+}
+
 pub live timetable = Timetable(@plan)
 pub live toll = Toll(@timetable)
+pub live held_curve: Curve? = if @work is :dragging(stroke) { stroke.curve } else { none }
+pub live is_searching = @work is :searching(_)
 pub live can_undo = @history.can_undo()
 pub live can_redo = @history.can_redo()
 
 // Every change ends here, as one step for Undo. It's made to the plan that's showing, so it takes
-// in any drag so far.
+// in whatever was under way.
 fn change(make_change: fn(edit Plan)) {
   var next = copy @plan
   make_change(edit next)
@@ -37,9 +47,15 @@ fn change(make_change: fn(edit Plan)) {
   @saved.set(next)
 }
 
-// In the middle of a drag, it's the drag that's undone.
+pub fn finish() {
+  change(_ => {})
+}
+
+pub fn cancel() { @work = :idle }
+
+// If a change is under way, that's the one that's undone.
 pub fn go_back() {
-  if @stroke is not none or @draft is not none { return cancel() }
+  if @work is not :idle { return cancel() }
   var earlier = copy @settled
   if @history.undo(edit earlier) { @saved.set(earlier) }
 }
@@ -56,26 +72,40 @@ fn forget() {
   @history.clear()
 }
 
-pub fn cancel() {
-  @stroke = none
-  @draft = none
+pub fn begin_stroke(stroke: Stroke) { @work = :dragging(stroke) }
+
+pub fn move_stroke(point: Point) {
+  if edit @work is :dragging(stroke) { stroke.move_to(point) }
 }
 
 // Each preview starts from the settled plan, so a slider that's pulled back loses nothing.
 pub fn preview(make_change: fn(edit Plan)) {
-  var next = copy @settled
-  make_change(edit next)
-  @draft = if next == @settled { none } else { next }
+  if @is_searching { finish() }
+  var draft = copy @settled
+  make_change(edit draft)
+  @work = if draft == @settled { :idle } else { :sliding(draft) }
 }
 
-pub fn finish() {
-  change(_ => {})
+pub fn begin_search() { @work = :searching(Search(@plan)) }
+
+task carry_out_search {
+  run while @is_searching
+
+  while @work is :searching(search) and not search.is_done() {
+    if edit @work is :searching(running) { running.step() }
+    await sleep(15ms)
+  }
+
+  toasts.show(describe_search())
+  finish()
 }
 
-pub fn begin_stroke(stroke: Stroke) { @stroke = stroke }
-
-pub fn move_stroke(point: Point) {
-  if edit @stroke is some(stroke) { stroke.move_to(point) }
+fn describe_search() -> Text {
+  if @plan == @settled { return "No better way to spend the water was found." }
+  before = Toll(Timetable(@settled))
+  dark = "Person-hours in the dark: {before.dark.with_commas()} → {@toll.dark.with_commas()}."
+  if before.at_risk == 0 { return dark }
+  "{dark} At risk: {before.at_risk.with_commas()} → {@toll.at_risk.with_commas()}."
 }
 
 pub fn load(scenario: Scenario) { change(it => it = scenario.plan()) }

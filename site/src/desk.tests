@@ -1,5 +1,5 @@
 import json
-import test_tabs { css, open_tab }
+import test_tabs { css, open_tab, wait }
 import ./views/gestures { aim, drag, levels }
 
 with test_tabs
@@ -69,4 +69,42 @@ test "a saved plan that overdraws its reservoir isn't used" {
   tab.store(:local, "blackout-turns", text.replace(`"stored":360`, `"stored":239`))
   tab.reload()
   expect tab.texts(css("#water-left")) == ["120 of 360 MWh left"]
+}
+
+test "the search clears the shortfall, says what it did, and is one step to undo" {
+  tab = open_tab("/")
+  tab.click("Spend it for me")
+  expect tab.is_disabled("Spend it for me")
+  wait(2s)
+  expect tab.texts(css("#dark, #short")) == ["1,319,000", "0 min"]
+  expect tab.is_visible("Person-hours in the dark: 1,454,500 → 1,319,000. At risk: 2,576 → 0.")
+  tab.click("Undo")
+  expect tab.texts(css("#dark")) == ["1,454,500"] and tab.is_disabled("Undo")
+}
+
+test "the search says when it finds nothing" {
+  tab = open_tab("/")
+  tab.click("Scenarios")
+  tab.click("Ordinary day")
+  tab.click("Spend it for me")
+  wait(2s)
+  expect tab.is_visible("No better way to spend the water was found.")
+}
+
+test "Escape drops a search" {
+  tab = open_tab("/")
+  tab.click("Spend it for me")
+  wait(100ms)
+  tab.press("escape")
+  wait(2s)
+  expect tab.texts(css("#dark")) == ["1,454,500"] and not tab.is_disabled("Spend it for me")
+}
+
+test "a change in the middle of a search stops it, and isn't overwritten" {
+  tab = open_tab("/")
+  tab.click("Spend it for me")
+  wait(100ms)
+  tab.type("Stored water", "0")
+  wait(2s)
+  expect tab.texts(css("#water-left")) == ["0 of 0 MWh left"]
 }

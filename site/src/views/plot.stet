@@ -25,7 +25,7 @@ pub view Plot(
   // A second finger is ignored while this one is down.
   var pointer: Int? = none
   var hovered: Curve? = none
-  live held = desk.stroke?.curve
+  live held = desk.held_curve
 
   fn point_of(event: PointerEvent) -> Point {
     mw = ((1.0 - event.y / event.height) * F64(top)).round().to_int_clamped(-top, 2 * top)
@@ -43,7 +43,7 @@ pub view Plot(
   }
 
   fn press(event: PointerEvent) {
-    if event.button != 0 or @pointer is not none or desk.stroke is not none { return }
+    if event.button != 0 or @pointer is not none or @held is not none { return }
     @pointer = event.id
     moment.go_to(period_at(event))
     point = point_of(event)

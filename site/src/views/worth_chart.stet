@@ -100,10 +100,19 @@ pub view Advice() {
     <div class="row">
       <button
         class="primary small"
-        disabled={advice.best_next is none}
+        disabled={advice.best_next is none or desk.is_searching}
         on.click={if advice.best_next is some(best) { advice.release(best) }}
       >
         "Release it"
+      </button>
+      <button
+        class="small"
+        data-tip="Searches for a better curve. It covers shortfalls first, and then spares people."
+        disabled={desk.is_searching}
+        on.click={desk.begin_search()}
+      >
+        <Icon name={icons.sparkles}/>
+        "Spend it for me"
       </button>
     </div>
   </div>
