@@ -13,7 +13,7 @@ import ./rules/toll { Toll }
 import ./rules/town { Block }
 
 // A change that's under way shows at once, but isn't saved until it's finished.
-type Work = idle | dragging(Stroke) | sliding(Plan) | searching(Search)
+type Work = idle | dragging(Stroke) | sliding(Plan) | searching(Plan)
 
 live saved = storage.slot("blackout-turns", Scenario.breakdown.plan(), on.outside_change: forget())
 var history = undo.History<Plan>.new()
@@ -25,8 +25,7 @@ pub live settled = @saved.value
 pub live plan: Plan = match @work {
   :idle => @settled
   :dragging(stroke) => stroke.plan
-  :sliding(draft) => draft
-  :searching(search) => search.plan
+  :sliding(draft) | :searching(draft) => draft
 }
 
 pub live timetable = Timetable(@plan)
@@ -86,14 +85,16 @@ pub fn preview(make_change: fn(edit Plan)) {
   @work = if draft == @settled { :idle } else { :sliding(draft) }
 }
 
-pub fn begin_search() { @work = :searching(Search(@plan)) }
+// Any other change takes the search's place, and so ends it.
+pub action spend_water() {
+  restart if running
 
-task carry_out_search {
-  run while @is_searching
-
-  while @work is :searching(search) and not search.is_done() {
-    if edit @work is :searching(running) { running.step() }
+  var search = Search(@plan)
+  while not search.is_done() {
+    search.step()
+    @work = :searching(search.plan)
     await sleep(15ms)
+    if not @is_searching { return }
   }
 
   toasts.show(describe_search())

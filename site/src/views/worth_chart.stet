@@ -109,7 +109,7 @@ pub view Advice() {
         class="small"
         data-tip="Searches for a better curve. It covers shortfalls first, and then spares people."
         disabled={desk.is_searching}
-        on.click={desk.begin_search()}
+        on.click={desk.spend_water()}
       >
         <Icon name={icons.sparkles}/>
         "Spend it for me"
