@@ -1,5 +1,6 @@
 // How times and amounts are written.
 import ./rules/clock { period_minutes }
+import ./rules/turns { Run }
 
 // The time at which a period starts. Period 48 is the end of the day.
 pub fn time(period: Int) -> Text {
@@ -10,6 +11,8 @@ pub fn time(period: Int) -> Text {
 pub fn hour(number: Int) -> Text { time(number * 2) }
 
 pub fn span(from: Int, to: Int) -> Text { "{time(from)}–{time(to)}" }
+
+pub fn spans(runs: [Run]) -> Text { runs.map(run => span(run.from, run.to)).join(", ") }
 
 pub fn duration(minutes: Int) -> Text {
   if minutes < 60 { return "{minutes} min" }

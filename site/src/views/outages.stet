@@ -1,12 +1,82 @@
-// The outage timetable's card.
+// The outage timetable's card, which shows it as a timeline or as a list.
+import browser
+import icons { Icon }
+import extra/data_table
+import widgets/tabs
+import ../desk
+import ../notices
+import ../rules/turns
+import ../words
 import ./timeline { Timeline }
 
+table Form | label: Str {
+  timeline | "Timeline"
+  list     | "List"
+}
+
 pub view Outages() {
+  var shown = Form.timeline
+
   <section class="card outages" aria-label="Outage timetable">
     <header>
-      <h2>"Outage timetable " <small>"Press a name to protect that block."</small></h2>
-      <small class="muted">"Minutes off"</small>
+      <h2>"Outage timetable"</h2>
+      <tabs.Tabs
+        id="outages"
+        aria-label="Show as"
+        items={Form.all}
+        selected={@shown}
+        on.select={@shown = value}
+      >
+        view label(tab) { {tab.label} }
+      </tabs.Tabs>
+      <div class="row end">
+        <button class="ghost small" on.click={download()}>
+          <Icon name={icons.download}/>"Download CSV"
+        </button>
+      </div>
     </header>
-    <Timeline/>
+    <tabs.Panel id="outages">
+      match @shown {
+        :timeline => <Timeline/>
+        :list => <NoticeList/>
+      }
+    </tabs.Panel>
+    <Shortfalls/>
   </section>
+}
+
+fn download() {
+  Files.download(File([notices.spreadsheet(desk.timetable)], "outage-timetable.csv"))
+}
+
+view NoticeList() {
+  live columns = [
+    data_table.column("block", "Block"),
+    data_table.column("people", "People"),
+    data_table.column("times", "Without power", cell_class: "wrap"),
+    data_table.column("minutes", "Minutes today"),
+  ]
+  live table =
+    data_table.table(notices.all(desk.plan, desk.timetable), notice => notice.block, @columns)
+
+  <data_table.Table table={@table} label="Outages by block">
+    view cell(notice, field) {
+      if field == "people" {
+        {notice.people.with_commas()}
+      } else {
+        "{@table.cell_text(notice, field)}"
+      }
+    }
+  </data_table.Table>
+}
+
+view Shortfalls() {
+  live runs = turns.shortfalls(desk.timetable)
+
+  if not @runs.is_empty() {
+    <p id="shortfalls">
+      <b>"Still short {words.spans(@runs)},"</b>
+      " with every eligible block off. Try more water, a shorter rest or fewer protected blocks."
+    </p>
+  }
 }

@@ -1,3 +1,11 @@
+.captions {
+  display: flex;
+  justify-content: space-between;
+  margin: 0 0 0.3rem;
+  color: var(--muted-foreground);
+  font-size: 0.6875rem;
+}
+
 .timeline {
   position: relative;
   display: grid;

@@ -9,9 +9,13 @@ import ../words
 import ./axes { Cursor, HourScale, period_at, share_of_day }
 
 pub view Timeline() {
+  <p class="captions">
+    <span>"Press a name to protect it."</span>
+    <span id="minutes-heading">"Minutes off"</span>
+  </p>
   <div class="timeline">
     for block in Block.all { <Row block={block}/> }
-    <div class="overlay" on.click={moment.go_to(period_at(event))}>
+    <div class="overlay" role="presentation" on.click={moment.go_to(period_at(event))}>
       <Cursor/>
       for run in turns.shortfalls(desk.timetable) key run.from {
         <div

@@ -1,0 +1,58 @@
+// The timetable in words, to look a block up in or to take away as a spreadsheet.
+import csv
+import fields
+import ./rules/plan { Plan }
+import ./rules/timetable { Timetable }
+import ./rules/town { Block }
+import ./rules/turns
+import ./words
+
+pub data Notice { block: Text, people: Int, times: Text, minutes: Int }
+pub Notice is fields.Fields
+
+pub fn all(plan: Plan, timetable: Timetable) -> List<Notice> {
+  Block.all.map(block => {
+    runs = turns.of_block(timetable, block)
+    times = if plan.is_protected[Int(block)] {
+      "Protected"
+    } else if runs.is_empty() {
+      "No outage"
+    } else {
+      words.spans(runs)
+    }
+
+    Notice {
+      block: block.label,
+      people: block.people,
+      times,
+      minutes: runs.sum(run => run.minutes()),
+    }
+  })
+}
+
+// There's a row for each turn and for each period that falls short, in the order that they start.
+pub fn spreadsheet(timetable: Timetable) -> Text {
+  var rows = List<List<Text>>()
+  for block in Block.all {
+    for run in turns.of_block(timetable, block) {
+      rows.push([
+        words.time(run.from),
+        words.time(run.to),
+        "Outage",
+        block.label,
+        "{block.people}",
+        "",
+      ])
+    }
+  }
+
+  for period in timetable.periods.filter(period => period.is_short()) {
+    (from, to) = (words.time(period.number), words.time(period.number + 1))
+    rows.push([from, to, "Shortfall", "", "", words.megawatts(period.short_kw)])
+  }
+
+  var writer = csv.Writer.for_people(',')
+  writer.write_row(["From", "To", "Event", "Block", "People", "Short by"])
+  for row in rows.sorted_by(row => row[0]) { writer.write_row(row) }
+  writer.take_text()
+}

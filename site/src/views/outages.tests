@@ -1,0 +1,30 @@
+import test_tabs { css, open_tab }
+
+with test_tabs
+
+test "the list has every block's times, and follows the plan" {
+  tab = open_tab("/")
+  tab.click("List")
+  expect tab.count(css("tbody tr")) == 16
+  expect tab.texts(css("tbody tr:first-child > *"))
+    == ["Hillcrest", "27,000", "07:00–09:00, 19:00–21:00", "240"]
+  tab.click("Scenarios")
+  tab.click("Ordinary day")
+  expect tab.texts(css("tbody tr:first-child > *")) == ["Hillcrest", "27,000", "No outage", "0"]
+}
+
+test "a shortfall is named under both forms of the timetable, until it's covered" {
+  tab = open_tab("/")
+  tab.click(each("Timeline", "List"))
+  expect tab.texts(css("#shortfalls b")) == ["Still short 19:00–19:30,"]
+  tab.press_in("Water at 19:00", "pageup")
+  expect tab.count(css("#shortfalls")) == 0
+}
+
+test "the timetable can be downloaded" {
+  tab = open_tab("/")
+  tab.click("Download CSV")
+  file = tab.downloads()[0]
+  expect file.name == "outage-timetable.csv"
+  expect file.text().lines()[1] == "07:00,09:00,Outage,Hillcrest,27000,"
+}
