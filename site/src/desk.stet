@@ -10,6 +10,7 @@ import ./rules/search { Search }
 import ./rules/stroke { Point, Stroke }
 import ./rules/timetable { Timetable }
 import ./rules/toll { Toll }
+import ./rules/tomorrow
 import ./rules/town { Block }
 
 // A change that's under way shows at once, but isn't saved until it's finished.
@@ -110,6 +111,11 @@ fn describe_search() -> Text {
 }
 
 pub fn load(scenario: Scenario) { change(it => it = scenario.plan()) }
+
+pub fn start_next_day() {
+  change(it => it = tomorrow.after(it, Timetable(it)))
+  toasts.show("It's day {@plan.day}. The minutes off carry over, and so does the {@plan.reservoir.stored} MWh that was left.")
+}
 
 pub fn set_level(curve: Curve, hour: Hour, mw: Int) { change(it => curve.set(edit it, hour, mw)) }
 

@@ -16,6 +16,7 @@ pub data Plan {
   supply: [Megawatts; hour_count],
   reservoir: Reservoir,
   terms: Terms,
+  day: Size = 1,
   is_protected: [Bool; block_count] = [false; block_count],
   opening: [Standing; block_count] = [Standing {}; block_count],
 }

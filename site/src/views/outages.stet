@@ -19,7 +19,7 @@ pub view Outages() {
 
   <section class="card outages" aria-label="Outage timetable">
     <header>
-      <h2>"Outage timetable"</h2>
+      <h2>"Outage timetable " <small>"Day {desk.plan.day}"</small></h2>
       <tabs.Tabs
         id="outages"
         aria-label="Show as"
@@ -32,6 +32,9 @@ pub view Outages() {
       <div class="row end">
         <button class="ghost small" on.click={download()}>
           <Icon name={icons.download}/>"Download CSV"
+        </button>
+        <button class="ghost small" on.click={desk.start_next_day()}>
+          "Next day" <Icon name={icons.arrow_right}/>
         </button>
       </div>
     </header>
@@ -46,7 +49,7 @@ pub view Outages() {
 }
 
 fn download() {
-  Files.download(File([notices.spreadsheet(desk.timetable)], "outage-timetable.csv"))
+  Files.download(File([notices.spreadsheet(desk.timetable)], "outages-day-{desk.plan.day}.csv"))
 }
 
 view NoticeList() {

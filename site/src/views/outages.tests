@@ -25,6 +25,19 @@ test "the timetable can be downloaded" {
   tab = open_tab("/")
   tab.click("Download CSV")
   file = tab.downloads()[0]
-  expect file.name == "outage-timetable.csv"
+  expect file.name == "outages-day-1.csv"
   expect file.text().lines()[1] == "07:00,09:00,Outage,Hillcrest,27000,"
+}
+
+// Riverside and Saltmarsh end the first day with the fewest minutes, at 120 each.
+test "the next day starts with those who had the fewest minutes, and the water that was left" {
+  tab = open_tab("/")
+  tab.click("Next day")
+  expect tab.texts(css(".outages h2")) == ["Outage timetable Day 2"]
+  expect tab.texts(css("#minutes-heading")) == ["Minutes off in 2 days"]
+  expect tab.texts(css("#water-left")) == ["120 of 120 MWh left"]
+  tab.type("Time of day", "14")
+  expect tab.texts(css(".is-dark b")) == ["Riverside", "Saltmarsh"]
+  tab.click("Undo")
+  expect tab.texts(css(".outages h2")) == ["Outage timetable Day 1"]
 }

@@ -11,7 +11,9 @@ import ./axes { Cursor, HourScale, period_at, share_of_day }
 pub view Timeline() {
   <p class="captions">
     <span>"Press a name to protect it."</span>
-    <span id="minutes-heading">"Minutes off"</span>
+    <span id="minutes-heading">
+      if desk.plan.day > 1 { "Minutes off in {desk.plan.day} days" } else { "Minutes off" }
+    </span>
   </p>
   <div class="timeline">
     for block in Block.all { <Row block={block}/> }
