@@ -3,8 +3,11 @@ import icons { Icon }
 import widgets/menus
 import ../desk
 import ../rules/scenarios { Scenario }
+import ./help { Help }
 
 pub view TopBar() {
+  var shows_help = false
+
   <header class="top-bar">
     <hgroup>
       <h1><Icon name={icons.zap_off}/>"Blackout Turns"</h1>
@@ -31,8 +34,10 @@ pub view TopBar() {
       >
         <Icon name={icons.redo_2}/>
       </button>
+      <button class="ghost" on.click={@shows_help = true}>"How it works"</button>
       <ScenarioMenu/>
     </div>
+    if @shows_help { <Help on.close={@shows_help = false}/> }
   </header>
 }
 

@@ -1,0 +1,49 @@
+// How the page works, for someone who has just arrived.
+import widgets/dialog
+import widgets/shortcuts
+import ../commands
+import ../rules/worth { lot_mwh }
+
+pub view Help(on.close) {
+  <dialog.Dialog class="help" aria-label="How it works" on.close={on.close()}>
+    <h2 tabindex="-1" autofocus>"How it works"</h2>
+    <p>
+      "You schedule the power for a made-up town of 16 blocks. When there isn't enough to go round, whole blocks take turns without it."
+    </p>
+    <h3>"Shape the day"</h3>
+    <ul>
+      <li>
+        "Drag a dot up or down, or sweep sideways to redraw several hours. Hold Shift to move the whole curve."
+      </li>
+      <li>
+        "With the keys, Tab to a curve. Left and Right pick the hour, and Up and Down change it."
+      </li>
+      <li>
+        "Draw on the water chart to release the reservoir. The curve stops when the water runs out."
+      </li>
+    </ul>
+    <h3>"Who goes off"</h3>
+    <ul>
+      <li>"Each half hour, blocks go off until the rest fit in the supply and the water."</li>
+      <li>
+        "The eligible block with the fewest minutes off goes next. A block isn't eligible if it's protected, or resting after a turn."
+      </li>
+      <li>"A turn that has begun goes on for as long as it's needed, up to the longest turn."</li>
+      <li>
+        "When a block comes back, its fridges, pumps and heaters all start at once. That surge lasts half an hour, and can put another block out."
+      </li>
+      <li>
+        "If every eligible block is off and it still isn't enough, the period is marked in red."
+      </li>
+    </ul>
+    <h3>"Who the water spares"</h3>
+    <p>
+      "Each bar comes from scheduling the whole day again, without that hour's water or with up to {lot_mwh} MWh more. Blocks are whole and every turn reshuffles the queue, so the bars are uneven. A red one means that the water makes the day worse."
+    </p>
+    <p>
+      "One person without power for an hour is a person-hour. If a tenth of the load is short, a tenth of those still connected count as at risk, and the bars count them too."
+    </p>
+    <shortcuts.Sheet commands={commands.all}/>
+    <footer><button class="primary" on.click={on.close()}>"Got it"</button></footer>
+  </dialog.Dialog>
+}

@@ -1,0 +1,9 @@
+import test_tabs { css, open_tab }
+
+test "the help opens and closes" with test_tabs {
+  tab = open_tab("/")
+  tab.click("How it works")
+  expect tab.is_visible("Who goes off")
+  if each(true, false) { tab.click("Got it") } else { tab.press("escape") }
+  expect tab.count(css("dialog")) == 0
+}
