@@ -33,6 +33,10 @@ html, body { background: #0a0e17 }
 
 .page {
   --card: #111725;
+  --popover: #182033;
+  --secondary: #232d44;
+  --accent: #232d44;
+  --border: #252e42;
 
   display: grid;
   grid-template-columns: minmax(0, 1fr);

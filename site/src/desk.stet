@@ -114,7 +114,9 @@ pub fn load(scenario: Scenario) { change(it => it = scenario.plan()) }
 
 pub fn start_next_day() {
   change(it => it = tomorrow.after(it, Timetable(it)))
-  toasts.show("It's day {@plan.day}. The minutes off carry over, and so does the {@plan.reservoir.stored} MWh that was left.")
+  toasts.show(
+    "It's day {@plan.day}. The minutes off carry over, and so does the {@plan.reservoir.stored} MWh that was left."
+  )
 }
 
 pub fn set_level(curve: Curve, hour: Hour, mw: Int) { change(it => curve.set(edit it, hour, mw)) }

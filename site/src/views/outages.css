@@ -26,6 +26,9 @@ p {
   font-size: 0.8125rem;
 }
 
+/* A line never breaks in the middle of a turn's times. */
+.unbroken { white-space: nowrap }
+
 b { color: var(--short) }
 
 @media (width < 44rem) {

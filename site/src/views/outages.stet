@@ -64,10 +64,12 @@ view NoticeList() {
 
   <data_table.Table table={@table} label="Outages by block">
     view cell(notice, field) {
-      if field == "people" {
-        {notice.people.with_commas()}
-      } else {
-        "{@table.cell_text(notice, field)}"
+      match field {
+        "people" => "{notice.people.with_commas()}"
+        "times" => for part in notice.times.split(' ').list() {
+          <span class="unbroken">{part}</span> " "
+        }
+        else => "{@table.cell_text(notice, field)}"
       }
     }
   </data_table.Table>

@@ -15,7 +15,6 @@
   border-radius: 50%;
   background: var(--card);
   translate: -50% 50%;
-  pointer-events: none;
 }
 
 .handle:is(.held, :focus-visible) {
@@ -38,6 +37,7 @@
   font-weight: 700;
   white-space: nowrap;
   translate: -50% 0;
+  pointer-events: none;
 }
 
 .handle:is(.held, :focus-visible) span { visibility: visible }

@@ -2,6 +2,9 @@
 
 rect { fill: var(--tone) }
 
+/* A small shortfall is only a sliver, so its whole column is tinted too. */
+.falls-short .served { fill: #64283c }
+
 rect.off {
   stroke: var(--card);
   vector-effect: non-scaling-stroke;

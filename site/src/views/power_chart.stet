@@ -64,7 +64,7 @@ view Column(period: Period) {
   live load = @balance.load_kw()
   live bricks = period.blocks_off().map(block => Int(usual_kw(block, desk.plan.demand[@hour])))
 
-  <g class="column" transform="translate({period.number} 0)">
+  <g class="column" class.falls-short={period.is_short()} transform="translate({period.number} 0)">
     <Bar kind="served" from_kw={0} kw={@load - @balance.surge_kw}/>
     <Bar
       kind="release"

@@ -123,4 +123,5 @@ button:hover :global(svg), .protected button, .protected button :global(svg) { c
 @media (width < 44rem) {
   .lane { height: 1.5rem }
   .note { line-height: 1.5rem }
+  .surges::after { width: 0.2rem }
 }

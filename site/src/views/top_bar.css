@@ -29,6 +29,7 @@ p {
 
 .scenario {
   display: grid;
+  max-width: 17rem;
   padding-block: 0.2rem;
   white-space: normal;
 }
