@@ -1,4 +1,5 @@
 import test_tabs { css, open_tab }
+import ./rules/town { Block }
 
 with test_tabs
 
@@ -9,4 +10,35 @@ test "the page opens on a shortage, and an ordinary day has none" {
   tab.click("Ordinary day")
   expect tab.texts(css(".totals dd")) == ["0", "person-hours", "0 min", "every period is covered"]
   expect tab.count(css("rect.off")) == 0 and tab.count(css("rect.served")) == 48
+}
+
+test "the page fits a phone" {
+  tab = open_tab("/")
+  tab.resize(360, 740)
+  expect not tab.overflows_horizontally(css("html"))
+  tab.click("List")
+  expect not tab.overflows_horizontally(css("html"))
+}
+
+test "Escape closes the menu of scenarios" {
+  tab = open_tab("/")
+  tab.click("Scenarios")
+  expect tab.is_visible("Drought")
+  tab.press("escape")
+  expect not tab.is_visible("Drought")
+}
+
+test "with every block protected, nobody goes off and the whole gap is marked" {
+  tab = open_tab("/")
+  for block in Block.all {
+    if block is not :hospital | :waterworks { tab.click("Protect {block.label}") }
+  }
+
+  expect tab.texts(css("#dark, #short")) == ["0", "12 h"]
+  expect tab.texts(css("#shortfalls b")) == ["Still short 07:00–11:00, 15:00–23:00,"]
+}
+
+test "the page survives random use" {
+  set_time_limit(120s)
+  open_tab("/").run_random_steps(80)
 }

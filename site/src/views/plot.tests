@@ -1,4 +1,4 @@
-import test_tabs { css, open_tab }
+import test_tabs { css, open_blank_tab, open_tab }
 import ./gestures { aim, drag, levels }
 
 with test_tabs
@@ -48,4 +48,24 @@ test "the keys move along a curve and change it, as far as its limits" {
   expect levels(tab, "demand", [18]) == [800]
   tab.press_in("Supply at 23:00", "right")
   expect tab.is_focused("Supply at 23:00")
+}
+
+test "a finger drags a curve, and a second finger is ignored" {
+  tab = open_blank_tab()
+  tab.add_touch_screen()
+  tab.visit("/")
+  box = tab.bounding_box(css("#power"))
+  x = box.width * 2.5 / 24.0
+  tab.finger_down(css("#power"), x, box.height * 0.4)
+  tab.finger_down(css("#water"), x, 10.0, finger: 2)
+  tab.finger_move(css("#power"), x, box.height * 0.75)
+  tab.finger_up(finger: 2)
+  tab.finger_up()
+  expect levels(tab, "supply", [2]) == [200] and levels(tab, "release", [2]) == [0]
+}
+
+test "a dot at zero can be picked up by its lower half, and dragged past the top" {
+  tab = open_tab("/")
+  drag(tab, "#water", (2, -3), (2, 200))
+  expect levels(tab, "release", [2]) == [120]
 }

@@ -25,3 +25,23 @@ test "a period that falls short is marked across the timetable" {
   tab = open_tab("/")
   expect tab.attribute(css(".shortfall"), "aria-label") == "Short 19:00–19:30"
 }
+
+test "each block's minutes add up its turns" {
+  tab = open_tab("/")
+  expect tab.texts(css("#row-orchard .turn")) == ["09:00–10:30", "19:00–21:00"]
+  expect tab.texts(css("#row-orchard .minutes")) == ["210 minutes off"]
+}
+
+test "turns, shortfalls and handles are drawn at their times" {
+  tab = open_tab("/")
+  day = tab.bounding_box(css("#power"))
+  for (selector, from, to) in [("#row-saltmarsh .turn", 36, 40), (".shortfall", 38, 39)] {
+    box = tab.bounding_box(css(selector))
+    expect ((box.x - day.x) / day.width * 48.0).round() == F64(from)
+    expect ((box.x + box.width - day.x) / day.width * 48.0).round() == F64(to)
+  }
+
+  dot = tab.bounding_box("Supply at 19:00")
+  expect ((dot.x + dot.width / 2.0 - day.x) / day.width * 48.0).round() == 39.0
+  expect (dot.y + dot.height / 2.0 - day.y - day.height / 2.0).abs() < 1.0
+}

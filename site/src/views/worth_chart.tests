@@ -30,3 +30,12 @@ test "one small gap makes its hour the best, before and after the water goes the
   expect tab.texts(css("#best-released"))
     == ["Of the water that's released, 19:00 does the most. It spares 27,000 person-hours."]
 }
+
+test "the bars are in proportion, and water that does harm hangs below the rest" {
+  tab = open_tab("/")
+  best = tab.bounding_box(css("#worth-22 .next"))
+  released = tab.bounding_box(css("#worth-17 .release"))
+  harmful = tab.bounding_box(css("#worth-18 .harmful"))
+  expect (best.height / released.height - 55_500.0 / 78_656.0).abs() < 0.01
+  expect (harmful.y - (best.y + best.height)).abs() < 0.5
+}
