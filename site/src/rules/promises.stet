@@ -1,5 +1,5 @@
-// What every period of the timetable promises the town. These are only for claims, and they're
-// written from the brief, without the scheduler's own helpers.
+// What every period of the timetable promises the town. These are only for claims. They don't call
+// the scheduler's own helpers, so that one slip can't change both.
 import ./period { Period }
 import ./plan { Plan }
 import ./town { Block, block_count }

@@ -35,6 +35,13 @@ pub fn Timetable.new(plan: Plan) -> Timetable {
     result.periods[number].before == result.periods[number - 1].after()
   }
 
+  // The blocks that surge are those that the timetable shows as off in the period before.
+  claim every number in 1..period_count {
+    every block in 0..block_count {
+      result.periods[number].before[block].is_off == result.periods[number - 1].is_off[block]
+    }
+  }
+
   // The minutes that the queue goes by are those that the timetable shows.
   claim every number, period in result.periods {
     has_true_minutes(plan, result.periods[..number], period.before)
