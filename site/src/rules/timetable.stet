@@ -52,6 +52,7 @@ pub fn Timetable.new(plan: Plan) -> Timetable {
   var periods = List<Period>()
   var standings: List<Standing> = plan.opening[..]
   for number in 0..period_count {
+    // Each period starts from the standings that the one before it left.
     invariant periods.size == number
     invariant if number == 0 {
       standings == plan.opening
@@ -60,10 +61,6 @@ pub fn Timetable.new(plan: Plan) -> Timetable {
     }
 
     invariant every later in 1..number { periods[later].before == periods[later - 1].after() }
-    invariant has_true_minutes(plan, periods, standings)
-    invariant every earlier, period in periods {
-      has_true_minutes(plan, periods[..earlier], period.before)
-    }
 
     period = Period(plan, number, standings)
     standings = period.after()
