@@ -42,3 +42,8 @@ test "the page survives random use" {
   set_time_limit(120s)
   open_tab("/").run_random_steps(80)
 }
+
+// For half an hour, 10.26 of 430.26 MW is missing, and 216,000 people are connected.
+test "a shortfall's share of the people is counted as at risk" {
+  expect open_tab("/").texts(css("#at-risk")) == ["2,576 person-hours at risk"]
+}

@@ -58,3 +58,10 @@ test "a level that's left half typed goes to the hour that it was typed for" {
   tab.focus("Demand at 07:00")
   expect levels(tab, "supply", [7, 19]) == [480, 555]
 }
+
+test "late in the day, those with the fewest minutes are next" {
+  tab = open_tab("/")
+  tab.focus("Demand at 23:00")
+  expect tab.texts(css("#queue"))
+    == ["Next in line: Riverside (120 min), Saltmarsh (120 min), Old Town (150 min)."]
+}

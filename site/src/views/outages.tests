@@ -41,3 +41,12 @@ test "the next day starts with those who had the fewest minutes, and the water t
   tab.click("Undo")
   expect tab.texts(css(".outages h2")) == ["Outage timetable Day 1"]
 }
+
+test "the timeline counts every day's minutes, and the list only today's" {
+  tab = open_tab("/")
+  tab.click("Next day")
+  tab.click("Protect Hillcrest")
+  expect tab.texts(css("#row-hillcrest .minutes")) == ["240 minutes off"]
+  tab.click("List")
+  expect tab.texts(css("tbody tr:first-child > *")) == ["Hillcrest", "27,000", "Protected", "0"]
+}

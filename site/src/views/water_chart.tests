@@ -18,3 +18,9 @@ test "lowering one hour gives its water back" {
   drag(tab, "#water", (17, 60), (17, 15))
   expect tab.texts(css("#water-left")) == ["165 of 360 MWh left"]
 }
+
+test "the tank is as full as the share of water that's left" {
+  tab = open_tab("/")
+  tab.type("Stored water", "960")
+  expect (tab.attribute(css(".tank div"), "style") else "").contains("height: 75%")
+}

@@ -39,3 +39,12 @@ test "the bars are in proportion, and water that does harm hangs below the rest"
   expect (best.height / released.height - 55_500.0 / 78_656.0).abs() < 0.01
   expect (harmful.y - (best.y + best.height)).abs() < 0.5
 }
+
+test "a bar adds to the water that's there, as far as the turbines allow" {
+  tab = open_tab("/")
+  tab.click("Release more at 17:00")
+  expect levels(tab, "release", [17]) == [100]
+  tab.click("Release more at 17:00")
+  expect levels(tab, "release", [17]) == [120]
+  expect tab.attribute(css("#worth-17"), "aria-disabled") == "true"
+}
