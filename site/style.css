@@ -133,6 +133,11 @@ h2 small {
   main { grid-template: "totals" "board" "side" / minmax(0, 1fr) }
 }
 
+@media (44rem <= width < 68rem) {
+  .side { grid-template-columns: repeat(2, minmax(0, 1fr)) }
+  .town { grid-row: span 2; align-self: start }
+}
+
 /* On a phone, a chart's heading goes above it, so that the chart has the whole width. */
 @media (width < 44rem) {
   :root {
