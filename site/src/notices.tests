@@ -1,4 +1,4 @@
-import ./rules/samples { flat_plan }
+import ./rules/samples { barely_short_plan, flat_plan }
 
 // Hillcrest is the only block that can go off. That's enough at 01:00, but not at 23:00.
 fn lonely_plan() -> Plan {
@@ -31,4 +31,9 @@ test "the spreadsheet has the turns and the shortfalls" {
     "23:00,23:30,Shortfall,,,5.0 MW",
     "23:30,24:00,Shortfall,,,5.0 MW",
   ]
+}
+
+test "the spreadsheet has a shortfall of one kilowatt, and doesn't round it to nothing" {
+  expect spreadsheet(Timetable(barely_short_plan())).lines()[1..]
+    == ["00:00,00:30,Shortfall,,,0.1 MW"]
 }

@@ -58,11 +58,14 @@ spec fn excess_kw(plan: Plan, period: Period) -> Int {
   period.draws_kw.sum() - 1000 * (plan.supply[hour] + plan.reservoir.releases[hour])
 }
 
-// A period is marked with just what it lacks, and only once every eligible block is off.
+// A period is marked if it lacks any power at all, with just what it lacks, and only once every
+// eligible block is off. The page draws its marks by `is_short`.
 pub spec fn marks_shortfall(plan: Plan, period: Period) -> Bool {
-  period.short_kw == max(0, excess_kw(plan, period)) and every block in 0..block_count {
-    if period.short_kw > 0 and is_eligible(plan, period, block) { period.is_off[block] }
-  }
+  period.is_short() == (excess_kw(plan, period) > 0)
+    and period.short_kw == max(0, excess_kw(plan, period))
+    and every block in 0..block_count {
+      if period.short_kw > 0 and is_eligible(plan, period, block) { period.is_off[block] }
+    }
 }
 
 // Either everyone has power, or one of the blocks that are off wouldn't have fitted.

@@ -3,7 +3,7 @@ import ./clock { hour_count }
 import ./plan { Megawatts, Plan }
 import ./reservoir { Reservoir, Stored }
 import ./standing { Standing, Terms }
-import ./town { block_count }
+import ./town { Block, block_count }
 
 // At 500 MW, each percent of the demand is 5 MW. So Hillcrest draws 30 MW, Northgate 35, and
 // Orchard and Waterworks 25 each.
@@ -14,6 +14,17 @@ pub fn flat_plan(supply: Megawatts, stored: Stored = 0) -> Plan {
     reservoir: Reservoir(stored),
     terms: Terms { turn: 60, rest: 30, surge: 0 },
   }
+}
+
+// Every block is protected, and Orchard has just come back. Its 5% of 1 MW surges by 1%, which is
+// half a kilowatt, and is rounded up. So the first period is 1 kW short, and no other is.
+pub fn barely_short_plan() -> Plan {
+  var plan = flat_plan(1)
+  plan.demand.fill(1)
+  plan.terms.surge = 1
+  plan.is_protected.fill(true)
+  plan.opening[Int(Block.orchard)] = Standing { minutes_off: 30, is_off: true, streak: 30 }
+  plan
 }
 
 // The parts of a plan, for a test to generate. A day's minutes fit in a u16 many times over.

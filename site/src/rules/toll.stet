@@ -17,6 +17,8 @@ pub fn people_at_risk(period: Period) -> Int {
 pub data Toll { dark: Int, at_risk: Int, short_periods: Int }
 
 pub fn Toll.new(timetable: Timetable) -> Toll {
+  claim result.short_periods == timetable.periods.count(period => period.short_kw > 0)
+
   Toll {
     dark: timetable.periods.sum(people_off).ceil_div(2),
     at_risk: timetable.periods.sum(people_at_risk).ceil_div(2),

@@ -1,4 +1,4 @@
-import ./samples { flat_plan }
+import ./samples { barely_short_plan, flat_plan }
 
 test "an hour off for Hillcrest and Northgate is 68,000 person-hours" {
   var plan = flat_plan(500)
@@ -20,4 +20,9 @@ test "a day with no demand and no supply costs nothing" {
   var plan = flat_plan(0)
   plan.demand.fill(0)
   expect Toll(Timetable(plan)).person_hours() == 0
+}
+
+// That's 480,000 people, with 1 kW missing from 1,001, for half an hour.
+test "a shortfall of one kilowatt is counted" {
+  expect Toll(Timetable(barely_short_plan())) == Toll { dark: 0, at_risk: 240, short_periods: 1 }
 }
