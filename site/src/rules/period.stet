@@ -55,6 +55,16 @@ fn contenders(plan: Plan, number: PeriodNumber, before: [Standing]) -> List<Cont
 
 // The eligible blocks that still have power, in the order that they'd lose it.
 pub fn Period.next_in_line(self, plan: Plan) -> List<Block> {
+  claim every block: Block {
+    result.has(block) == promises.is_waiting(plan, self, Int(block))
+  }
+
+  claim every later in 0..result.size {
+    every earlier in 0..later {
+      promises.goes_before(self, Int(result[earlier]), Int(result[later]))
+    }
+  }
+
   waiting = rotation.queue(contenders(plan, @number, @before)).filter(block => not @is_off[block])
   waiting.map(block => Block.all[block])
 }
@@ -65,6 +75,7 @@ pub fn Period.new(plan: Plan, number: PeriodNumber, take before: List<Standing>)
   claim promises.spares_protected(plan, result)
   claim promises.keeps_terms(plan, result)
   claim promises.is_fair(plan, result)
+  claim promises.follows_queue(plan, result)
   claim promises.counts_every_draw(plan, result)
   claim promises.marks_shortfall(plan, result)
   claim promises.cuts_only_for_need(plan, result)

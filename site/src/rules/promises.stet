@@ -40,6 +40,28 @@ pub spec fn is_fair(plan: Plan, period: Period) -> Bool {
   }
 }
 
+// The whole order of the queue. Turns that have begun come first, then the fewest minutes, and then
+// the town's list.
+pub spec fn goes_before(period: Period, block: Int, other: Int) -> Bool {
+  (a, b) = (period.before[block], period.before[other])
+  (a.is_off and not b.is_off)
+    or (a.is_off == b.is_off and a.minutes_off < b.minutes_off)
+    or (a.is_off == b.is_off and a.minutes_off == b.minutes_off and block < other)
+}
+
+// The blocks that are off are the front of the queue.
+pub spec fn follows_queue(plan: Plan, period: Period) -> Bool {
+  every off in 0..block_count {
+    every on in 0..block_count {
+      if period.is_off[off] and is_waiting(plan, period, on) { goes_before(period, off, on) }
+    }
+  }
+}
+
+pub spec fn is_waiting(plan: Plan, period: Period, block: Int) -> Bool {
+  is_eligible(plan, period, block) and not period.is_off[block]
+}
+
 // A block with power takes its share of the demand, and the surge too if it has just come back.
 spec fn wanted_kw(plan: Plan, period: Period, block: Int) -> Int {
   usual = plan.demand[period.number / 2] * 10 * Block.all[block].share
@@ -68,9 +90,13 @@ pub spec fn marks_shortfall(plan: Plan, period: Period) -> Bool {
     }
 }
 
-// Either everyone has power, or one of the blocks that are off wouldn't have fitted.
+// Either everyone has power, or the last block to go off wouldn't have fitted.
 pub spec fn cuts_only_for_need(plan: Plan, period: Period) -> Bool {
   not period.is_off.has(true) or any block in 0..block_count {
-    period.is_off[block] and excess_kw(plan, period) + wanted_kw(plan, period, block) > 0
+    period.is_off[block]
+      and excess_kw(plan, period) + wanted_kw(plan, period, block) > 0
+      and every other in 0..block_count {
+        if period.is_off[other] and other != block { goes_before(period, other, block) }
+      }
   }
 }

@@ -9,12 +9,15 @@ pub fn Status.is_eligible(self) -> Bool { self is :mid_turn | :ready }
 // `draw_kw` is what the block would take if it had power, with any surge.
 pub data Contender { status: Status, minutes_off: Size, draw_kw: Size }
 
-// A turn that has begun goes on before a new one starts. Otherwise the fewest minutes go first.
-pub spec fn is_ahead(a: Contender, b: Contender) -> Bool {
-  if a.status == b.status { a.minutes_off < b.minutes_off } else { a.status == :mid_turn }
+// A turn that has begun goes on before a new one starts. Otherwise the fewest minutes go first, and
+// ties keep the list's order. So of any two eligible blocks, just one is ahead.
+spec fn is_ahead(contenders: [Contender], block: Int, other: Int) -> Bool {
+  (a, b) = (contenders[block], contenders[other])
+  if a.status != b.status { return a.status == :mid_turn }
+  if a.minutes_off != b.minutes_off { a.minutes_off < b.minutes_off } else { block < other }
 }
 
-// Returns the eligible blocks, in the order that they're switched off. Ties keep the list's order.
+// Returns the eligible blocks, in the order that they're switched off.
 pub fn queue(contenders: [Contender]) -> List<Size> {
   claim every block in result {
     block < contenders.size and contenders[block].status.is_eligible()
@@ -25,13 +28,15 @@ pub fn queue(contenders: [Contender]) -> List<Size> {
   }
 
   claim every later in 0..result.size {
-    every earlier in 0..later {
-      not is_ahead(contenders[result[later]], contenders[result[earlier]])
-    }
+    every earlier in 0..later { is_ahead(contenders, result[earlier], result[later]) }
   }
 
   var waiting = List<Size>()
   for block, contender in contenders {
+    invariant every later in 0..waiting.size {
+      waiting[later] < block and every earlier in 0..later { waiting[earlier] < waiting[later] }
+    }
+
     if contender.status.is_eligible() { waiting.push(block) }
   }
 
@@ -58,7 +63,7 @@ pub fn cut(contenders: [Contender], available_kw: Int) -> Cut {
   claim every off in 0..contenders.size {
     every on in 0..contenders.size {
       if result.is_off[off] and not result.is_off[on] and contenders[on].status.is_eligible() {
-        not is_ahead(contenders[on], contenders[off])
+        is_ahead(contenders, off, on)
       }
     }
   }
@@ -75,7 +80,7 @@ pub fn cut(contenders: [Contender], available_kw: Int) -> Cut {
     result.is_off[block]
       and result.draws_kw.sum() + contenders[block].draw_kw > available_kw
       and every other in 0..contenders.size {
-        if result.is_off[other] { not is_ahead(contenders[block], contenders[other]) }
+        if result.is_off[other] and other != block { is_ahead(contenders, other, block) }
       }
   }
 

@@ -25,6 +25,7 @@ pub fn Timetable.new(plan: Plan) -> Timetable {
       and promises.spares_protected(plan, period)
       and promises.keeps_terms(plan, period)
       and promises.is_fair(plan, period)
+      and promises.follows_queue(plan, period)
       and promises.counts_every_draw(plan, period)
       and promises.marks_shortfall(plan, period)
       and promises.cuts_only_for_need(plan, period)

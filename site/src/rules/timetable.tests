@@ -13,6 +13,12 @@ test "a gap of 40 MW is passed round the town an hour at a time" {
   expect timetable.periods.all(period => not period.is_short())
 }
 
+// Hillcrest and Northgate draw 65 MW. Orchard has the same minutes, and is smaller than either.
+test "when minutes are tied, the cutting stops at the first block that's enough" {
+  expect blocks_off(Timetable(flat_plan(each(440, 435))), 0) == [:hillcrest, :northgate]
+  expect blocks_off(Timetable(flat_plan(434)), 0) == [:hillcrest, :northgate, :orchard]
+}
+
 test "the surge of the blocks that come back costs another block its power" {
   var plan = flat_plan(460)
   plan.terms.surge = 20
