@@ -2,6 +2,7 @@
 // the scheduler's own helpers, so that one slip can't change both.
 import ./period { Period }
 import ./plan { Plan }
+import ./standing { Standing }
 import ./town { Block, block_count }
 
 pub spec fn spares_protected(plan: Plan, period: Period) -> Bool {
@@ -24,6 +25,54 @@ pub spec fn keeps_terms(plan: Plan, period: Period) -> Bool {
   every block in 0..block_count {
     if period.is_off[block] { is_eligible(plan, period, block) }
   }
+}
+
+// Whether a block was off in a period. Negative numbers go back before midnight, where the opening
+// says how long the block's last turn or rest had lasted.
+pub spec fn was_off(plan: Plan, periods: [Period], block: Int, number: Int) -> Bool {
+  if number >= 0 { return periods[number].is_off[block] }
+  opening = plan.opening[block]
+  if -30 * number <= opening.streak { opening.is_off } else { not opening.is_off }
+}
+
+// A block that has been off for the whole of the longest turn has power.
+pub spec fn ends_turns_on_time(plan: Plan, periods: [Period]) -> Bool {
+  every block in 0..block_count {
+    every number in 0..periods.size {
+      turn_is_over = every earlier in number - plan.terms.turn / 30..number {
+        was_off(plan, periods, block, earlier)
+      }
+
+      if turn_is_over { not periods[number].is_off[block] }
+    }
+  }
+}
+
+// A block that starts a turn has had power for the whole of the last rest's length.
+pub spec fn gives_whole_rests(plan: Plan, periods: [Period]) -> Bool {
+  every block in 0..block_count {
+    every number in 0..periods.size {
+      if periods[number].is_off[block] and not was_off(plan, periods, block, number - 1) {
+        every earlier in number - plan.terms.rest / 30..number {
+          not was_off(plan, periods, block, earlier)
+        }
+      }
+    }
+  }
+}
+
+// Whether this is just how long the block has been off, or on, as a period begins. Nothing is
+// counted beyond four hours.
+pub spec fn is_true_streak(
+  plan: Plan,
+  periods: [Period],
+  block: Int,
+  number: Int,
+  standing: Standing,
+) -> Bool {
+  start = number - standing.streak / 30
+  (every earlier in start..number { was_off(plan, periods, block, earlier) == standing.is_off })
+    and (standing.streak == 240 or was_off(plan, periods, block, start - 1) != standing.is_off)
 }
 
 // When a block starts a turn, no eligible block that keeps its power has had fewer minutes off. And

@@ -1,8 +1,10 @@
 // Plans for the tests of several modules.
 import ./clock { hour_count }
+import ./plain { Slot }
 import ./plan { Megawatts, Plan }
 import ./reservoir { Reservoir, Stored }
 import ./standing { Standing, Terms }
+import ./timetable { Timetable }
 import ./town { Block, block_count }
 
 // At 500 MW, each percent of the demand is 5 MW. So Hillcrest draws 30 MW, Northgate 35, and
@@ -35,13 +37,33 @@ pub data Sketch {
   releases: [u8; hour_count],
   terms: Terms,
   protected: List<u8>,
-  minutes_off: [u16; block_count],
+  opening: [Opening; block_count],
 }
+
+// A block may open the day partway through a turn or a rest.
+pub data Opening { minutes_off: u16, is_off: Bool, periods: u8 }
 
 pub fn Sketch.plan(self) -> Plan {
   var plan = Plan { demand: @demand, supply: @supply, reservoir: Reservoir(@stored), terms: @terms }
   for hour in 0..hour_count { plan.reservoir.set_release(hour, @releases[hour]) }
   for block in @protected { plan.is_protected[Int(block) % block_count] = true }
-  for block, minutes in @minutes_off { plan.opening[block] = Standing { minutes_off: minutes } }
+  for block, opening in @opening {
+    streak = 240 - 30 * (Int(opening.periods) % 8)
+    plan.opening[block] = Standing {
+      minutes_off: opening.minutes_off,
+      is_off: opening.is_off,
+      streak,
+    }
+  }
+
   plan
+}
+
+// A timetable in the plain scheduler's form.
+pub fn slots_of(timetable: Timetable) -> List<Slot> {
+  timetable.periods.map(period => Slot {
+    off: period.blocks_off(),
+    load_kw: period.draws_kw.sum(),
+    short_kw: period.short_kw,
+  })
 }

@@ -50,6 +50,21 @@ pub fn Timetable.new(plan: Plan) -> Timetable {
 
   claim has_true_minutes(plan, result.periods, result.closing)
 
+  // So are the lengths of the turns and the rests, up to the end of the day.
+  claim every number, period in result.periods {
+    every block in 0..block_count {
+      promises.is_true_streak(plan, result.periods, block, number, period.before[block])
+    }
+  }
+
+  claim every block in 0..block_count {
+    promises.is_true_streak(plan, result.periods, block, period_count, result.closing[block])
+  }
+
+  // These two go by the rows alone, and not by the scheduler's count.
+  claim promises.ends_turns_on_time(plan, result.periods)
+  claim promises.gives_whole_rests(plan, result.periods)
+
   var periods = List<Period>()
   var standings: List<Standing> = plan.opening[..]
   for number in 0..period_count {
@@ -68,5 +83,29 @@ pub fn Timetable.new(plan: Plan) -> Timetable {
     periods.push(period)
   }
 
+  proof true_streaks_end_turns(plan, periods)
   Timetable { periods, closing: standings }
+}
+
+// A block that's still eligible had power just before its turn began, which isn't too long ago.
+proof fn true_streaks_end_turns(plan: Plan, periods: [Period]) {
+  require every period in periods { promises.keeps_terms(plan, period) }
+  require every number, period in periods {
+    every block in 0..block_count {
+      promises.is_true_streak(plan, periods, block, number, period.before[block])
+    }
+  }
+
+  claim promises.ends_turns_on_time(plan, periods)
+
+  prove every number, period in periods {
+    every block in 0..block_count {
+      standing = period.before[block]
+      last_on = number - 1 - if standing.is_off { standing.streak / 30 } else { 0 }
+      if period.is_off[block] {
+        last_on >= number - plan.terms.turn / 30
+          and not promises.was_off(plan, periods, block, last_on)
+      }
+    }
+  }
 }

@@ -1,4 +1,6 @@
-import ./samples { Sketch, flat_plan }
+import ./plain
+import ./samples { Sketch, flat_plan, slots_of }
+import ./standing { Terms }
 import ./town { Block }
 
 fn blocks_off(timetable: Timetable, number: Int) -> List<Block> {
@@ -56,52 +58,19 @@ test "with no supply, the protected load is short, and so is everyone's rest" {
     == [35_000, 35_000, 500_000, 35_000]
 }
 
-// A slow scheduler that keeps no standings. It reads all that it needs from the rows so far, and
-// picks one block at a time.
-fn plain_rows(plan: Plan) -> List<List<Bool>> {
-  var rows = List.filled(block_count, List<Bool>())
-  for number in 0..period_count {
-    var off = List<Int>()
-    while plain_load(plan, rows, off, number / 2) > plain_supply(plan, number / 2) {
-      off.push(plain_next(plan, rows, off) else break)
-    }
+test "a day that opens partway through a turn or a rest sees it out" {
+  var plan = flat_plan(480)
+  plan.terms = Terms { turn: 90, rest: 60, surge: 0 }
+  plan.opening[Int(Block.docks)] = Standing { minutes_off: 60, is_off: true, streak: 60 }
+  plan.opening[Int(Block.hillcrest)] = Standing { streak: 30 }
+  expect blocks_off(Timetable(plan), 0) == [:docks]
+  expect blocks_off(Timetable(plan), 1) == [:hillcrest]
 
-    for block in 0..block_count { rows[block].push(off.has(block)) }
-  }
-
-  rows
-}
-
-fn plain_supply(plan: Plan, hour: Int) -> Int {
-  1000 * plan.supply[hour] + 1000 * plan.reservoir.releases[hour]
-}
-
-fn plain_load(plan: Plan, rows: [List<Bool>], off: [Int], hour: Int) -> Int {
-  Block.all.filter(block => not off.has(Int(block))).sum(block => {
-    percent = if rows[Int(block)].last() == true { 100 + plan.terms.surge } else { 100 }
-    (plan.demand[hour] * block.share * percent).ceil_div(10)
-  })
-}
-
-fn plain_next(plan: Plan, rows: [List<Bool>], off: [Int]) -> Int? {
-  var eligible = List<(Bool, Int, Int)>()
-  for block, row in rows {
-    if plan.is_protected[block] or off.has(block) { continue }
-    was_off = row.last() == true
-    turn = row[max(0, row.size - plan.terms.turn / 30)..]
-    rest = row[max(0, row.size - plan.terms.rest / 30)..]
-    if was_off and turn.count(it => it) * 30 == plan.terms.turn { continue }
-    if not was_off and rest.has(true) { continue }
-    eligible.push((not was_off, plan.opening[block].minutes_off + 30 * row.count(it => it), block))
-  }
-
-  eligible.min().map(first => first.2)
+  plan.opening[Int(Block.docks)].streak = 90
+  expect blocks_off(Timetable(plan), 0) == [:northgate]
 }
 
 test "the timetable matches a slow and plain scheduler" (sketch: Sketch) {
   plan = sketch.plan()
-  timetable = Timetable(plan)
-  for block, row in plain_rows(plan) {
-    expect timetable.periods.map(period => period.is_off[block]) == row
-  }
+  expect slots_of(Timetable(plan)) == plain.first_day(plan)
 }
