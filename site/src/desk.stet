@@ -113,7 +113,7 @@ fn describe_search() -> Text {
 pub fn load(scenario: Scenario) { change(it => it = scenario.plan()) }
 
 pub fn start_next_day() {
-  change(it => it = tomorrow.after(it, Timetable(it)))
+  change(it => it = tomorrow.after(it))
   toasts.show(
     "It's day {@plan.day}. The minutes off carry over, and so does the {@plan.reservoir.stored} MWh that was left."
   )

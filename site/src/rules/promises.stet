@@ -9,21 +9,23 @@ pub spec fn spares_protected(plan: Plan, period: Period) -> Bool {
   every block in 0..block_count { not (plan.is_protected[block] and period.is_off[block]) }
 }
 
-// A block is eligible unless it's protected, its turn is over, or its rest isn't.
-spec fn is_eligible(plan: Plan, period: Period, block: Int) -> Bool {
-  standing = period.before[block]
-  not plan.is_protected[block]
-    and if standing.is_off {
-      standing.streak + 30 <= plan.terms.turn
-    } else {
-      standing.streak >= plan.terms.rest
-    }
+// A block can't go off if its turn is over, or its rest isn't.
+spec fn terms_allow(plan: Plan, standing: Standing) -> Bool {
+  if standing.is_off {
+    standing.streak + 30 <= plan.terms.turn
+  } else {
+    standing.streak >= plan.terms.rest
+  }
 }
 
-// No turn runs over, and no rest is cut short.
+spec fn is_eligible(plan: Plan, period: Period, block: Int) -> Bool {
+  not plan.is_protected[block] and terms_allow(plan, period.before[block])
+}
+
+// By the scheduler's count, no turn runs over, and no rest is cut short.
 pub spec fn keeps_terms(plan: Plan, period: Period) -> Bool {
   every block in 0..block_count {
-    if period.is_off[block] { is_eligible(plan, period, block) }
+    if period.is_off[block] { terms_allow(plan, period.before[block]) }
   }
 }
 
@@ -73,6 +75,14 @@ pub spec fn is_true_streak(
   start = number - standing.streak / 30
   (every earlier in start..number { was_off(plan, periods, block, earlier) == standing.is_off })
     and (standing.streak == 240 or was_off(plan, periods, block, start - 1) != standing.is_off)
+}
+
+pub spec fn has_true_streaks(plan: Plan, periods: [Period]) -> Bool {
+  every number, period in periods {
+    every block in 0..block_count {
+      is_true_streak(plan, periods, block, number, period.before[block])
+    }
+  }
 }
 
 // When a block starts a turn, no eligible block that keeps its power has had fewer minutes off. And

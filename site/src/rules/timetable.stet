@@ -4,6 +4,7 @@ import ./period { Period }
 import ./plan { Plan }
 import ./promises
 import ./standing { Standing }
+import ./streaks
 import ./town { block_count }
 
 // `closing` is how the blocks stand when the day ends.
@@ -51,12 +52,7 @@ pub fn Timetable.new(plan: Plan) -> Timetable {
   claim has_true_minutes(plan, result.periods, result.closing)
 
   // So are the lengths of the turns and the rests, up to the end of the day.
-  claim every number, period in result.periods {
-    every block in 0..block_count {
-      promises.is_true_streak(plan, result.periods, block, number, period.before[block])
-    }
-  }
-
+  claim promises.has_true_streaks(plan, result.periods)
   claim every block in 0..block_count {
     promises.is_true_streak(plan, result.periods, block, period_count, result.closing[block])
   }
@@ -83,29 +79,6 @@ pub fn Timetable.new(plan: Plan) -> Timetable {
     periods.push(period)
   }
 
-  proof true_streaks_end_turns(plan, periods)
+  proof streaks.rows_keep_terms(plan, periods)
   Timetable { periods, closing: standings }
-}
-
-// A block that's still eligible had power just before its turn began, which isn't too long ago.
-proof fn true_streaks_end_turns(plan: Plan, periods: [Period]) {
-  require every period in periods { promises.keeps_terms(plan, period) }
-  require every number, period in periods {
-    every block in 0..block_count {
-      promises.is_true_streak(plan, periods, block, number, period.before[block])
-    }
-  }
-
-  claim promises.ends_turns_on_time(plan, periods)
-
-  prove every number, period in periods {
-    every block in 0..block_count {
-      standing = period.before[block]
-      last_on = number - 1 - if standing.is_off { standing.streak / 30 } else { 0 }
-      if period.is_off[block] {
-        last_on >= number - plan.terms.turn / 30
-          and not promises.was_off(plan, periods, block, last_on)
-      }
-    }
-  }
 }

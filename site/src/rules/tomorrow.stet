@@ -1,16 +1,38 @@
 // Carrying a plan over midnight, so that the turns stay fair from one day to the next.
 import ./plan { Plan }
+import ./promises
 import ./reservoir { Reservoir }
+import ./streaks
 import ./timetable { Timetable }
 import ./town { block_count }
 
-// The curves and the terms stay as they were. The store has only the water that wasn't released.
-pub fn after(today: Plan, timetable: Timetable) -> Plan {
-  claim result.opening == timetable.closing
+// The store has only the water that wasn't released, and none of that is released yet.
+pub fn after(today: Plan) -> Plan {
+  claim result.day == today.day + 1
+  claim result.opening == Timetable(today).closing
   claim result.reservoir.stored == today.reservoir.stored - today.reservoir.releases.sum()
-  claim result.is_protected == today.is_protected
+  claim result.reservoir.releases.sum() == 0
 
+  // Everything else stays as it was: the curves, the terms and who's protected.
+  claim result
+    == Plan { ..today, day: result.day, opening: result.opening, reservoir: result.reservoir }
+
+  closing = Timetable(today).closing
   var tomorrow = Plan { ..today, day: today.day + 1, reservoir: Reservoir(today.reservoir.left()) }
-  for block in 0..block_count { tomorrow.opening[block] = timetable.closing[block] }
+  for block in 0..block_count { tomorrow.opening[block] = closing[block] }
   tomorrow
+}
+
+// Two days' rows, laid end to end, keep the terms just as one day's do. The second day may have any
+// curves, water and protection.
+pub proof fn keeps_terms_over_midnight(today: Plan, tomorrow: Plan) {
+  require Timetable(today) returns _, Timetable(tomorrow) returns _
+  require tomorrow.opening == Timetable(today).closing and tomorrow.terms == today.terms
+
+  spec periods = Timetable(today).periods + Timetable(tomorrow).periods
+  claim promises.ends_turns_on_time(today, periods)
+  claim promises.gives_whole_rests(today, periods)
+
+  streaks.counts_carry_over(today, Timetable(today).periods, tomorrow, Timetable(tomorrow).periods)
+  streaks.rows_keep_terms(today, periods)
 }

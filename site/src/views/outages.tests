@@ -36,6 +36,7 @@ test "the next day starts with those who had the fewest minutes, and the water t
   expect tab.texts(css(".outages h2")) == ["Outage timetable Day 2"]
   expect tab.texts(css("#minutes-heading")) == ["Minutes off in 2 days"]
   expect tab.texts(css("#water-left")) == ["120 of 120 MWh left"]
+  expect tab.texts(css(".settings b")) == ["120 MWh", "+30%", "2 h", "2 h"]
   tab.type("Time of day", "14")
   expect tab.texts(css(".is-dark b")) == ["Riverside", "Saltmarsh"]
   tab.click("Undo")
