@@ -23,7 +23,11 @@ pub fn Reservoir.new(stored: Stored) -> Reservoir {
 
 pub fn Reservoir.released(self) -> Int { @releases.sum() }
 
-pub fn Reservoir.left(self) -> Stored { @stored - @released() }
+pub fn Reservoir.left(self) -> Stored {
+  claim result + @releases.sum() == @stored
+
+  @stored - @released()
+}
 
 // Sets one hour's release to as much of what's wanted as the turbines and the store allow.
 pub fn Reservoir.set_release(edit self, hour: Hour, wanted: Int) {
@@ -35,17 +39,36 @@ pub fn Reservoir.set_release(edit self, hour: Hour, wanted: Int) {
   @releases[hour] = wanted.clamp(0, min(turbine_mw, @releases[hour] + @left()))
 }
 
-// If the releases no longer fit in the new store, they all shrink in proportion.
+// If the releases no longer fit in the new store, they all shrink in proportion, rounded down.
 pub fn Reservoir.resized(self, stored: Stored) -> Reservoir {
   claim result.stored == stored
   claim if @released() <= stored { result.releases == @releases }
+  claim if @released() > stored {
+    every hour in 0..hour_count {
+      0 <= @releases[hour] * stored - result.releases[hour] * @released() < @released()
+    }
+  }
 
   released = @released()
   if released <= stored { return Reservoir { stored, releases: @releases } }
 
   var smaller = Reservoir(stored)
   for hour in 0..hour_count {
-    smaller.set_release(hour, @releases[hour] * stored / released)
+    // The hours so far have taken no more than their share, so there's room for this one's.
+    invariant smaller.stored == stored
+    invariant smaller.released() * released <= @releases[..hour].sum() * stored
+    invariant every other in 0..hour_count {
+      smaller.releases[other] == if other < hour { @releases[other] * stored / released } else { 0 }
+    }
+
+    share = @releases[hour] * stored / released
+    spec taken = smaller.released()
+    prove @releases[..hour + 1].sum() <= released
+    prove (taken + share) * released <= @releases[..hour + 1].sum() * stored
+    prove taken + share <= stored and 0 <= share <= @releases[hour]
+    smaller.set_release(hour, share)
+    prove smaller.releases[hour] == share
+    prove smaller.released() == taken + share
   }
 
   smaller
