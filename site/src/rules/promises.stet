@@ -159,3 +159,13 @@ pub spec fn cuts_only_for_need(plan: Plan, period: Period) -> Bool {
       }
   }
 }
+
+// The load that a period counts as served, beyond what the supply gives. Only water can carry it.
+pub spec fn water_kw(plan: Plan, period: Period) -> Int {
+  max(0, period.draws_kw.sum() - period.short_kw - 1000 * plan.supply[period.number / 2])
+}
+
+// The timetable never counts on more energy than is stored. Both sides are in kilowatt-minutes.
+pub spec fn lives_within_store(plan: Plan, periods: [Period]) -> Bool {
+  periods.sum(period => water_kw(plan, period)) * 30 <= plan.reservoir.stored * 1000 * 60
+}

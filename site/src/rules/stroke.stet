@@ -25,6 +25,13 @@ pub type Stroke {
   offset: Int,
   is_whole: Bool,
 }
+  // A drag changes nothing but the curve that's held.
+  claim curve.has_same_setup(@plan, @before)
+  claim every other: Curve {
+    every hour: Hour {
+      other == @curve or other.level(@plan, hour) == other.level(@before, hour)
+    }
+  }
 
 pub fn Stroke.new(
   plan: Plan,

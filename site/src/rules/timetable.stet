@@ -61,6 +61,8 @@ pub fn Timetable.new(plan: Plan) -> Timetable {
   claim promises.ends_turns_on_time(plan, result.periods)
   claim promises.gives_whole_rests(plan, result.periods)
 
+  claim promises.lives_within_store(plan, result.periods)
+
   var periods = List<Period>()
   var standings: List<Standing> = plan.opening[..]
   for number in 0..period_count {
@@ -73,6 +75,13 @@ pub fn Timetable.new(plan: Plan) -> Timetable {
     }
 
     invariant every later in 1..number { periods[later].before == periods[later - 1].after() }
+
+    // The periods so far have used no more than their own hours' releases.
+    invariant periods.sum(done => promises.water_kw(plan, done))
+      <= 1000 * (
+        plan.reservoir.releases[..number / 2].sum()
+          + plan.reservoir.releases[..(number + 1) / 2].sum()
+      )
 
     period = Period(plan, number, standings)
     standings = period.after()
