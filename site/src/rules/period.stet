@@ -18,7 +18,11 @@ pub data Period {
 
 pub fn Period.is_short(self) -> Bool { @short_kw > 0 }
 
-pub fn Period.blocks_off(self) -> List<Block> { Block.all.filter(block => @is_off[Int(block)]) }
+pub fn Period.blocks_off(self) -> List<Block> {
+  claim every block: Block { result.has(block) == @is_off[Int(block)] }
+
+  Block.all.filter(block => @is_off[Int(block)])
+}
 
 pub fn Period.after(self) -> List<Standing> {
   List.filled_by(block_count, block => @before[block].after(@is_off[block]))

@@ -69,3 +69,20 @@ fn Scheduler.next(self, plan: Plan, off: [Block]) -> Block? {
 
   eligible.min().map(first => Block.all[first.2])
 }
+
+// The person-hours in the dark, and those at risk. Each slot is half an hour, and parts round up.
+pub fn person_hours(slots: [Slot]) -> (Int, Int) {
+  var dark = 0, at_risk = 0
+  for slot in slots {
+    var connected = 0
+    for block in Block.all {
+      if slot.off.has(block) { dark += block.people } else { connected += block.people }
+    }
+
+    if slot.short_kw > 0 {
+      at_risk += (connected * slot.short_kw + slot.load_kw - 1) / slot.load_kw
+    }
+  }
+
+  ((dark + 1) / 2, (at_risk + 1) / 2)
+}

@@ -17,8 +17,17 @@ fn cost_of(plan: Plan) -> (Int, Int, Int) {
 }
 
 pub type Search { pub readonly plan: Plan, cost: (Int, Int, Int), steps_taken: Size = 0 }
+  claim @cost.0 == Toll(Timetable(@plan)).at_risk and @cost.1 == Toll(Timetable(@plan)).dark
+
+spec fn differs_only_in_releases(a: Plan, b: Plan) -> Bool {
+  a.reservoir.stored == b.reservoir.stored and a == Plan { ..b, reservoir: a.reservoir }
+}
 
 pub fn Search.new(plan: Plan) -> Search {
+  claim differs_only_in_releases(result.plan, plan)
+  spec toll = Toll(Timetable(plan))
+  claim (result.cost.0, result.cost.1) <= (toll.at_risk, toll.dark)
+
   var search = Search { plan, cost: cost_of(plan) }
   search.consider(leveled(plan))
   search
@@ -29,11 +38,20 @@ pub fn Search.is_done(self) -> Bool { @steps_taken >= round_count * hour_count }
 // Each step works on one hour. It tries giving water back to the store, passing it to each other
 // hour, and taking more from the store.
 pub fn Search.step(edit self) {
+  claim differs_only_in_releases(@plan, old @plan)
+
+  // It may put more people in the dark, but only to leave fewer at risk.
+  claim @cost <= old @cost
+
   hour = @steps_taken % hour_count
   @steps_taken += 1
   for amount in amounts {
+    invariant @cost <= old @cost
+
     @consider(with_more(@plan, hour, -amount))
     for other in 0..hour_count {
+      invariant @cost <= old @cost
+
       if other == hour or @plan.reservoir.releases[hour] < amount { continue }
       @consider(with_more(with_more(@plan, hour, -amount), other, amount))
     }

@@ -1,4 +1,5 @@
-import ./samples { barely_short_plan, flat_plan }
+import ./plain
+import ./samples { Sketch, barely_short_plan, flat_plan }
 
 test "an hour off for Hillcrest and Northgate is 68,000 person-hours" {
   var plan = flat_plan(500)
@@ -25,4 +26,10 @@ test "a day with no demand and no supply costs nothing" {
 // That's 480,000 people, with 1 kW missing from 1,001, for half an hour.
 test "a shortfall of one kilowatt is counted" {
   expect Toll(Timetable(barely_short_plan())) == Toll { dark: 0, at_risk: 240, short_periods: 1 }
+}
+
+test "the toll matches a plain count, and no shortfall is free" (sketch: Sketch) {
+  toll = Toll(Timetable(sketch.plan()))
+  expect (toll.dark, toll.at_risk) == plain.person_hours(plain.first_day(sketch.plan()))
+  expect (toll.at_risk > 0) == (toll.short_periods > 0)
 }

@@ -2,6 +2,7 @@
 // surges for the rest of the day, so each hour is judged by scheduling the whole day again.
 import ./clock { Hour, hour_count }
 import ./plan { Plan }
+import ./reservoir { turbine_mw }
 import ./timetable { Timetable }
 import ./toll { Toll }
 
@@ -16,6 +17,13 @@ fn person_hours(plan: Plan) -> Int { Toll(Timetable(plan)).person_hours() }
 
 // What the water that's already in each hour spares, compared with not releasing it.
 pub fn of_released(plan: Plan) -> List<Worth> {
+  claim result.size == hour_count
+  claim every hour, worth in result {
+    worth.hour == hour
+      and worth.mwh == plan.reservoir.releases[hour]
+      and worth.spared == person_hours(plan.with_release(hour, 0)) - person_hours(plan)
+  }
+
   now = person_hours(plan)
   List.filled_by(hour_count, hour => {
     mwh = plan.reservoir.releases[hour]
@@ -27,6 +35,15 @@ pub fn of_released(plan: Plan) -> List<Worth> {
 // What one more lot would spare in each hour. The lot is smaller where the turbines or the store
 // can't give all of it.
 pub fn of_next_lot(plan: Plan) -> List<Worth> {
+  claim result.size == hour_count
+  claim every hour, worth in result {
+    released = plan.reservoir.releases[hour]
+    worth.hour == hour
+      and worth.mwh == min(lot_mwh, min(turbine_mw - released, plan.reservoir.left()))
+      and worth.spared
+        == person_hours(plan) - person_hours(plan.with_release(hour, released + worth.mwh))
+  }
+
   now = person_hours(plan)
   List.filled_by(hour_count, hour => {
     released = plan.reservoir.releases[hour]

@@ -1,4 +1,6 @@
+import ./plain
 import ./samples { Sketch, flat_plan }
+import ./scenarios { Scenario }
 
 // At 03:00, Hillcrest goes off. At 10:00, Northgate and Orchard do.
 fn two_gaps(stored: Int) -> Plan {
@@ -35,4 +37,20 @@ test "taking the advice spares just what it said" (sketch: Sketch) {
   after = plan.with_release(advice.hour, plan.reservoir.releases[advice.hour] + advice.mwh)
   expect after.reservoir.left() == plan.reservoir.left() - advice.mwh
   expect person_hours(after) == person_hours(plan) - advice.spared
+}
+
+fn plain_total(plan: Plan) -> Int {
+  (dark, at_risk) = plain.person_hours(plain.first_day(plan))
+  dark + at_risk
+}
+
+// Both of these days fall short, so the bars have to count the people at risk.
+test "every bar is what the plain scheduler finds" {
+  plan = each(Scenario.breakdown, Scenario.cold_snap).plan()
+  now = plain_total(plan)
+  (released, next_lots) = (of_released(plan), of_next_lot(plan))
+  for hour, mwh in plan.reservoir.releases {
+    expect released[hour].spared == plain_total(plan.with_release(hour, 0)) - now
+    expect next_lots[hour].spared == now - plain_total(plan.with_release(hour, mwh + 40))
+  }
 }
