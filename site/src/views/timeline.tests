@@ -1,4 +1,5 @@
-import test_tabs { css, open_tab }
+import test_tabs { BoundingBox, BrowserTab, css, open_tab }
+import ../rules/town { Block }
 
 with test_tabs
 
@@ -44,4 +45,41 @@ test "turns, shortfalls and handles are drawn at their times" {
   dot = tab.bounding_box("Supply at 19:00")
   expect ((dot.x + dot.width / 2.0 - day.x) / day.width * 48.0).round() == 39.0
   expect (dot.y + dot.height / 2.0 - day.y - day.height / 2.0).abs() < 1.0
+}
+
+// The periods that each element spans, as it's laid out against a lane. On a phone, the timetable's
+// lanes are narrower than the chart.
+fn drawn_periods(
+  tab: BrowserTab,
+  selector: Str,
+  lane: Str = "#row-docks .track",
+) -> List<(Int, Int)> {
+  day = tab.bounding_box(css(lane))
+  tab.bounding_boxes(css(selector))
+    .map(box => (edge_at(day, box.x), edge_at(day, box.x + box.width)))
+}
+
+fn edge_at(day: BoundingBox, x: F64) -> Int {
+  ((x - day.x) / day.width * 48.0).round().to_int() else panic("the day has no width")
+}
+
+test "all six shortfalls of a cold snap are drawn at their times, down the whole timetable" {
+  tab = open_tab("/")
+  tab.resize(each(1280, 390), 900)
+  tab.click("Scenarios")
+  tab.click("Cold snap")
+  expected = [12, 14, 16, 19, 36, 38].map(number => (number, number + 1))
+  expect drawn_periods(tab, ".shortfall") == expected
+  expect drawn_periods(tab, "rect.short", lane: "#power") == expected
+  height = tab.bounding_box(css(".timeline")).height
+  expect tab.bounding_boxes(css(".shortfall")).all(box => box.height == height)
+}
+
+test "a shortfall that lasts is drawn as wide as it is" {
+  tab = open_tab("/")
+  for block in Block.all {
+    if block is not :hospital | :waterworks { tab.click("Protect {block.label}") }
+  }
+
+  expect drawn_periods(tab, ".shortfall") == [(14, 22), (30, 46)]
 }

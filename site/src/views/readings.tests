@@ -1,0 +1,144 @@
+// Reads the whole timetable back from the page, in every form that it's shown in, and compares it
+// with the plain scheduler's.
+import json
+import test_tabs { BrowserTab, css, open_tab }
+import ../rules/plain { Slot }
+import ../rules/plan { Plan }
+import ../rules/samples { Sketch, barely_short_plan, flat_plan }
+import ../rules/scenarios { Scenario }
+import ../rules/town { Block }
+
+with test_tabs
+
+fn open_plan(plan: Plan) -> BrowserTab {
+  tab = open_tab("/")
+  tab.store(:local, "blackout-turns", json.encode(plan))
+  tab
+}
+
+fn time(number: Int) -> Text {
+  "{(number / 2).zero_pad(2)}:{if number % 2 == 0 { "00" } else { "30" }}"
+}
+
+// Each unbroken stretch of the slots that are marked, as in "07:00–09:00".
+fn spans(slots: [Slot], is_marked: fn(Slot) -> Bool) -> List<Text> {
+  var found = List<Text>(), from = 0
+  for number, slot in slots {
+    if not is_marked(slot) {
+      from = number + 1
+    } else if number == 47 or not is_marked(slots[number + 1]) {
+      found.push("{time(from)}–{time(number + 1)}")
+    }
+  }
+
+  found
+}
+
+fn expect_shortfalls(tab: BrowserTab, slots: [Slot]) {
+  short = spans(slots, slot => slot.short_kw > 0)
+  expect tab.count(css(".shortfall")) == short.size
+  for span in short {
+    expect tab.is_visible(css(".shortfall[aria-label='Short {span}']"))
+  }
+
+  expect tab.texts(css("#shortfalls b"))
+    == if short.is_empty() { [] } else { ["Still short {short.join(", ")},"] }
+  expect tab.count(css(".totals .alarm")) == min(short.size, 1)
+
+  count = slots.count(slot => slot.short_kw > 0)
+  expect tab.count(css(".falls-short")) == count and tab.count(css("rect.short")) == count
+  for number, slot in slots {
+    if slot.short_kw == 0 { continue }
+    expect tab.count(css(".falls-short[transform='translate({number} 0)'] rect.short")) == 1
+  }
+}
+
+fn expect_turns(tab: BrowserTab, plan: Plan, slots: [Slot]) {
+  for block in Block.all {
+    expect tab.texts(css("#row-{block.name} .turn")) == spans(slots, slot => slot.off.has(block))
+    minutes = plan.opening[Int(block)].minutes_off + 30 * slots.count(slot => slot.off.has(block))
+    expect tab.texts(css("#row-{block.name} .minutes")) == ["{minutes} minutes off"]
+  }
+
+  expect tab.count(css("rect.off")) == slots.sum(slot => slot.off.size)
+  expect tab.texts(css("#dark")) == [plain.person_hours(slots).0.with_commas()]
+}
+
+fn expect_spreadsheet(tab: BrowserTab, slots: [Slot]) {
+  var rows = List<Text>()
+  for block in Block.all {
+    for span in spans(slots, slot => slot.off.has(block)) {
+      rows.push("{span.replace("–", ",")},Outage,{block.label},{block.people},")
+    }
+  }
+
+  for number, slot in slots {
+    if slot.short_kw == 0 { continue }
+    mw = (F64((slot.short_kw + 99) / 100) / 10.0).to_fixed(1)
+    rows.push("{time(number)},{time(number + 1)},Shortfall,,,{mw} MW")
+  }
+
+  tab.click("Download CSV")
+  file = tab.downloads()[0].text()
+  expect file.lines()[1..].sorted().join("\n") == rows.sorted().join("\n")
+}
+
+fn expect_list(tab: BrowserTab, plan: Plan, slots: [Slot]) {
+  tab.click("List")
+  expect tab.texts(css("tbody tr > *")) == Block.all.flat_map(block => {
+    turns = spans(slots, slot => slot.off.has(block))
+    why_none = if plan.is_protected[Int(block)] { "Protected" } else { "No outage" }
+    times: Text = if turns.is_empty() { why_none } else { turns.join(", ") }
+    minutes = 30 * slots.count(slot => slot.off.has(block))
+    [block.label, block.people.with_commas(), times, "{minutes}"]
+  })
+}
+
+fn expect_whole_day(plan: Plan) {
+  (tab, slots) = (open_plan(plan), plain.first_day(plan))
+  expect_shortfalls(tab, slots)
+  expect_turns(tab, plan, slots)
+  expect_spreadsheet(tab, slots)
+  expect_list(tab, plan, slots)
+}
+
+// The town, and the sum beside it.
+fn expect_moment(tab: BrowserTab, number: Int, slot: Slot) {
+  tab.type("Time of day", "{number}")
+  is_short = slot.short_kw > 0
+  expect tab.texts(css(".is-dark b")) == slot.off.map(block => copy block.label)
+  expect tab.has_text(css("#people-off"), "still short") == is_short
+  expect (tab.count(css(".flickers")) == 1) == is_short
+  expect tab.texts(css("#result dt")) == [if is_short { "= Still short" } else { "= To spare" }]
+}
+
+test "the page shows every turn and every shortfall of each scenario" {
+  expect_whole_day(each(Scenario.all).plan())
+}
+
+test "the page shows every turn and every shortfall of a generated plan" (sketch: Sketch) {
+  set_time_limit(120s)
+  expect_whole_day(sketch.plan())
+}
+
+test "a day with no supply is marked from its first period to its last" {
+  var plan = flat_plan(0)
+  plan.is_protected[Int(Block.hospital)] = true
+  expect_whole_day(plan)
+  expect open_plan(plan).texts(css("#short, #shortfalls b")) == ["24 h", "Still short 00:00–24:00,"]
+}
+
+test "a shortfall of one kilowatt has every mark" {
+  plan = barely_short_plan()
+  expect_whole_day(plan)
+  tab = open_plan(plan)
+  expect_moment(tab, 0, plain.first_day(plan)[0])
+  expect tab.texts(css("#short, #at-risk, #result dd"))
+    == ["30 min", "240 person-hours at risk", "0.1 MW"]
+}
+
+test "the town and its sum follow a cold snap through the day" {
+  plan = Scenario.cold_snap.plan()
+  tab = open_plan(plan)
+  for number, slot in plain.first_day(plan) { expect_moment(tab, number, slot) }
+}
