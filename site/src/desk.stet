@@ -4,7 +4,7 @@ import extra/undo
 import widgets/toasts
 import ./rules/clock { Hour }
 import ./rules/curve { Curve }
-import ./rules/plan { Plan }
+import ./rules/plan { Plan, from_text }
 import ./rules/scenarios { Scenario }
 import ./rules/search { Search }
 import ./rules/stroke { Point, Stroke }
@@ -16,7 +16,13 @@ import ./rules/town { Block }
 // A change that's under way shows at once, but isn't saved until it's finished.
 type Work = idle | dragging(Stroke) | sliding(Plan) | searching(Plan)
 
-live saved = storage.slot("blackout-turns", Scenario.breakdown.plan(), on.outside_change: forget())
+live saved = storage.slot(
+  "blackout-turns",
+  Scenario.breakdown.plan(),
+  from_text: from_text,
+  on.outside_change: forget(),
+)
+
 var history = undo.History<Plan>.new()
 var work = Work.idle
 

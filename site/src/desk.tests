@@ -108,3 +108,18 @@ test "a change in the middle of a search stops it, and isn't overwritten" {
   wait(2s)
   expect tab.texts(css("#water-left")) == ["0 of 0 MWh left"]
 }
+
+test "a saved plan whose minutes would overflow isn't used" {
+  tab = open_tab("/")
+  text = json.encode(Scenario.breakdown.plan())
+  tab.store(:local, "blackout-turns", text.replace(`"minutes_off":0`, `"minutes_off":1000000000`))
+  tab.reload()
+  expect tab.texts(css("#row-hillcrest .minutes")) == ["1000000240 minutes off"]
+  tab.store(
+    :local,
+    "blackout-turns",
+    text.replace(`"minutes_off":0`, `"minutes_off":72057594037927935`),
+  )
+  tab.reload()
+  expect tab.texts(css("#row-hillcrest .minutes")) == ["240 minutes off"]
+}

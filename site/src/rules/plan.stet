@@ -23,6 +23,18 @@ pub data Plan {
 
 pub Plan is Json
 
+// This is half of what a Size holds. Only a plan that's edited by hand can have counts so high.
+const max_saved_count = 1 << 55
+
+// A saved plan is refused if its counts could overflow, or the page would panic each time it
+// opened.
+pub fn from_text(text: Str) -> Plan? {
+  plan = try json.try_decode<Plan>(text)
+  has_room = plan.day <= max_saved_count
+    and plan.opening.all(standing => standing.minutes_off <= max_saved_count)
+  if has_room { plan } else { none }
+}
+
 pub fn Plan.with_release(take self, hour: Hour, wanted: Int) -> Plan {
   @reservoir.set_release(hour, wanted)
   self
