@@ -1,5 +1,5 @@
 import json
-import test_tabs { css, open_tab, wait }
+import test_tabs { BrowserTab, css, open_tab, wait }
 import ./views/gestures { aim, drag, levels }
 
 with test_tabs
@@ -122,4 +122,148 @@ test "a saved plan whose minutes would overflow isn't used" {
   )
   tab.reload()
   expect tab.texts(css("#row-hillcrest .minutes")) == ["240 minutes off"]
+}
+
+fn saved_plan(tab: BrowserTab) -> Plan {
+  text = tab.stored(:local, "blackout-turns") else return Scenario.breakdown.plan()
+  json.try_decode<Plan>(text) else panic("what was saved can't be read")
+}
+
+test "a search doesn't take back a protection that's given while it runs, in either tab" {
+  tabs = [open_tab("/"), open_tab("/")]
+  tabs[0].click("Spend it for me")
+  wait(100ms)
+  tabs[each(0, 1)].click("Protect Docks")
+  wait(2s)
+  expect saved_plan(tabs[0]).is_protected[Int(Block.docks)]
+  for tab in tabs { expect tab.count(css("#row-docks .turn")) == 0 }
+}
+
+test "a drag doesn't overwrite what another tab saves before it ends" {
+  tab = open_tab("/")
+  aim(tab, "#power", 2, 480)
+  tab.pointer_down()
+  aim(tab, "#power", 2, 200)
+  tab.store(:local, "blackout-turns", json.encode(Scenario.drought.plan()))
+  tab.pointer_up()
+  expect saved_plan(tab) == Scenario.drought.plan()
+}
+
+test "a saved plan that breaks a limit isn't used" {
+  tab = open_tab("/")
+  text = json.encode(Scenario.drought.plan())
+  tab.store(:local, "blackout-turns", text)
+  expect tab.texts(css("#water-left")) == ["120 of 120 MWh left"]
+  (good, bad) = each(
+    (`"releases":[0,0`, `"releases":[120,-120`),
+    (`"turn":180`, `"turn":175`),
+    (`"streak":240`, `"streak":0`),
+    (`"is_protected":[false,`, `"is_protected":[`),
+  )
+  tab.store(:local, "blackout-turns", text.replace(good, bad))
+  expect tab.texts(css("#water-left")) == ["120 of 120 MWh left"]
+  tab.reload()
+  expect tab.texts(css("#water-left")) == ["120 of 360 MWh left"]
+}
+
+// The hours are those from 17:00, so that steps often meet.
+type Step =
+  | protect(Block)
+  | raise(Curve, hour: u8)
+  | store(tens: u8)
+  | turn(periods: u8)
+  | rest(periods: u8)
+  | load(Scenario)
+  | next_day
+  | undo
+  | redo
+  | reload
+
+type Steps = List<Step> where it.size <= 8
+
+// Takes a step that changes the plan, and returns the plan that should come of it.
+fn take_step(tab: BrowserTab, step: Step, take plan: Plan) -> Plan {
+  match step {
+    :protect(block) => {
+      tab.click("Protect {block.label}")
+      plan.is_protected[Int(block)] = not plan.is_protected[Int(block)]
+    }
+    :raise(curve, number) => {
+      hour = 17 + Int(number) % 3
+      tab.press_in("{curve.label} at {hour}:00", "pageup")
+      curve.set(edit plan, hour, curve.level(plan, hour) + 50)
+    }
+    :store(tens) => {
+      // The slider rests at the nearest ten, and choosing where it already is isn't a change.
+      mwh = Int(tens) % 101 * 10
+      if mwh != (plan.reservoir.stored + 5) / 10 * 10 {
+        plan.reservoir = plan.reservoir.resized(mwh)
+      }
+
+      tab.type("Stored water", "{mwh}")
+    }
+    :turn(periods) => {
+      plan.terms.turn = 30 + Int(periods) % 8 * 30
+      tab.type("Longest turn", "{plan.terms.turn}")
+    }
+    :rest(periods) => {
+      plan.terms.rest = 30 + Int(periods) % 8 * 30
+      tab.type("Rest after a turn", "{plan.terms.rest}")
+    }
+    :load(scenario) => {
+      tab.click("Scenarios")
+      tab.click(scenario.label)
+      plan = scenario.plan()
+    }
+    :next_day => {
+      tab.click("Next day")
+      plan = tomorrow.after(plan)
+    }
+    :undo | :redo | :reload => panic("that step only moves through the history")
+  }
+
+  plan
+}
+
+fn expect_steps(steps: [Step]) {
+  tab = open_tab("/")
+  var plans: List<Plan> = [Scenario.breakdown.plan()], at = 0
+  for step in steps {
+    match step {
+      :undo => if at > 0 {
+        tab.click("Undo")
+        at -= 1
+      }
+      :redo => if at < plans.size - 1 {
+        tab.click("Redo")
+        at += 1
+      }
+      :reload => {
+        tab.reload()
+        (plans, at) = ([plans[at]], 0)
+      }
+      else => {
+        next = take_step(tab, step, plans[at])
+        if next != plans[at] {
+          plans.truncate(at + 1)
+          plans.push(next)
+          at += 1
+        }
+      }
+    }
+
+    expect saved_plan(tab) == plans[at]
+    expect tab.texts(css("#dark")) == [Toll(Timetable(plans[at])).dark.with_commas()]
+    expect tab.is_disabled("Undo") == (at == 0)
+      and tab.is_disabled("Redo") == (at == plans.size - 1)
+  }
+}
+
+test "each control changes just its own part of the plan, and Undo retraces them" (steps: Steps) {
+  set_time_limit(240s)
+  expect_steps(steps)
+}
+
+test "a store of 33 MWh that's carried over stays until its slider moves" {
+  expect_steps([:store(2), :store(5), :next_day, :store(3), :store(4), :undo, :redo, :reload])
 }
