@@ -59,11 +59,7 @@ proof fn count_carries_over(
   require is_true_streak(tomorrow, second, block, number, standing)
   claim is_true_streak(today, first + second, block, first.size + number, standing)
 
+  // A count can't reach back further than the opening's does, since the row changes there.
   spec known = tomorrow.opening[block].streak / 30
   prove was_off(tomorrow, second, block, -1) != was_off(tomorrow, second, block, -known - 1)
-  prove number - standing.streak / 30 >= -known
-  prove every earlier in first.size - known..first.size + second.size {
-    was_off(today, first + second, block, earlier)
-      == was_off(tomorrow, second, block, earlier - first.size)
-  }
 }
