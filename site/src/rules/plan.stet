@@ -36,6 +36,14 @@ pub fn from_text(text: Str) -> Plan? {
 }
 
 pub fn Plan.with_release(take self, hour: Hour, wanted: Int) -> Plan {
+  spec releases = result.reservoir.releases
+  claim if 0 <= wanted <= (old @reservoir).releases[hour] { releases[hour] == wanted }
+  claim every other: Hour {
+    other == hour or releases[other] == (old @reservoir).releases[other]
+  }
+
+  claim result == Plan { ..old self, reservoir: result.reservoir }
+
   @reservoir.set_release(hour, wanted)
   self
 }

@@ -40,10 +40,14 @@ pub fn Stroke.new(
   offset: Int = 0,
   is_whole: Bool = false,
 ) -> Stroke {
+  claim result.before == plan and result.curve == curve
+
   Stroke { curve, plan, before: plan, first: at, last: at, offset, is_whole }
 }
 
 pub fn Stroke.move_to(edit self, point: Point) {
+  claim @before == old @before and @curve == old @curve
+
   if @is_whole { @lift(snapped(point.mw - @first.mw)) } else { @draw_to(point) }
   @last = point
 }
