@@ -171,6 +171,7 @@ type Step =
   | protect(Block)
   | raise(Curve, hour: u8)
   | store(tens: u8)
+  | surge(fives: u8)
   | turn(periods: u8)
   | rest(periods: u8)
   | load(Scenario)
@@ -201,6 +202,10 @@ fn take_step(tab: BrowserTab, step: Step, take plan: Plan) -> Plan {
       }
 
       tab.type("Stored water", "{mwh}")
+    }
+    :surge(fives) => {
+      plan.terms.surge = Int(fives) % 21 * 5
+      tab.type("Restart surge", "{plan.terms.surge}")
     }
     :turn(periods) => {
       plan.terms.turn = 30 + Int(periods) % 8 * 30
@@ -260,7 +265,6 @@ fn expect_steps(steps: [Step]) {
 }
 
 test "each control changes just its own part of the plan, and Undo retraces them" (steps: Steps) {
-  set_time_limit(240s)
   expect_steps(steps)
 }
 

@@ -20,6 +20,9 @@ fn time(number: Int) -> Text {
   "{(number / 2).zero_pad(2)}:{if number % 2 == 0 { "00" } else { "30" }}"
 }
 
+// Amounts are rounded up to a tenth.
+fn megawatts(kw: Int) -> Text { "{(F64((kw + 99) / 100) / 10.0).to_fixed(1)} MW" }
+
 // Each unbroken stretch of the slots that are marked, as in "07:00–09:00".
 fn spans(slots: [Slot], is_marked: fn(Slot) -> Bool) -> List<Text> {
   var found = List<Text>(), from = 0
@@ -44,12 +47,18 @@ fn expect_shortfalls(tab: BrowserTab, slots: [Slot]) {
   expect tab.texts(css("#shortfalls b"))
     == if short.is_empty() { [] } else { ["Still short {short.join(", ")},"] }
   expect tab.count(css(".totals .alarm")) == min(short.size, 1)
+  if not short.is_empty() {
+    at_risk = plain.person_hours(slots).1
+    expect tab.texts(css("#at-risk")) == ["{at_risk.with_commas()} person-hours at risk"]
+  }
 
   count = slots.count(slot => slot.short_kw > 0)
   expect tab.count(css(".falls-short")) == count and tab.count(css("rect.short")) == count
   for number, slot in slots {
     if slot.short_kw == 0 { continue }
-    expect tab.count(css(".falls-short[transform='translate({number} 0)'] rect.short")) == 1
+    height =
+      tab.attribute(css(".falls-short[transform='translate({number} 0)'] rect.short"), "height")
+    expect (height else "").to_float() == F64(slot.short_kw) / 1000.0
   }
 }
 
@@ -74,8 +83,7 @@ fn expect_spreadsheet(tab: BrowserTab, slots: [Slot]) {
 
   for number, slot in slots {
     if slot.short_kw == 0 { continue }
-    mw = (F64((slot.short_kw + 99) / 100) / 10.0).to_fixed(1)
-    rows.push("{time(number)},{time(number + 1)},Shortfall,,,{mw} MW")
+    rows.push("{time(number)},{time(number + 1)},Shortfall,,,{megawatts(slot.short_kw)}")
   }
 
   tab.click("Download CSV")
@@ -109,7 +117,11 @@ fn expect_moment(tab: BrowserTab, number: Int, slot: Slot) {
   expect tab.texts(css(".is-dark b")) == slot.off.map(block => copy block.label)
   expect tab.has_text(css("#people-off"), "still short") == is_short
   expect (tab.count(css(".flickers")) == 1) == is_short
-  expect tab.texts(css("#result dt")) == [if is_short { "= Still short" } else { "= To spare" }]
+  if is_short {
+    expect tab.texts(css("#result *")) == ["= Still short", megawatts(slot.short_kw)]
+  } else {
+    expect tab.texts(css("#result dt")) == ["= To spare"]
+  }
 }
 
 test "the page shows every turn and every shortfall of each scenario" {
@@ -117,7 +129,6 @@ test "the page shows every turn and every shortfall of each scenario" {
 }
 
 test "the page shows every turn and every shortfall of a generated plan" (sketch: Sketch) {
-  set_time_limit(120s)
   expect_whole_day(sketch.plan())
 }
 
@@ -141,4 +152,18 @@ test "the town and its sum follow a cold snap through the day" {
   plan = Scenario.cold_snap.plan()
   tab = open_plan(plan)
   for number, slot in plain.first_day(plan) { expect_moment(tab, number, slot) }
+}
+
+// Hillcrest's 27,000 people go off for the one hour that has a gap.
+test "any hour of the day can be named as the best, before and after its water is released" {
+  hour = each(0..24)
+  var plan = flat_plan(500, stored: 100)
+  plan.supply[hour] = 480
+  tab = open_plan(plan)
+  expect tab.texts(css("#best-next b")) == ["{time(2 * hour)} is the best hour for more water."]
+  expect tab.attribute(css(".best"), "id") == "worth-{hour}"
+  tab.click("Release it")
+  expect tab.texts(css("#best-released")) == [
+    "Of the water that's released, {time(2 * hour)} does the most. It spares 27,000 person-hours.",
+  ]
 }

@@ -83,3 +83,9 @@ test "a shortfall that lasts is drawn as wide as it is" {
 
   expect drawn_periods(tab, ".shortfall") == [(14, 22), (30, 46)]
 }
+
+test "turns of different lengths are drawn as long as they are" {
+  tab = open_tab("/")
+  expect tab.texts(css("#row-orchard .turn")) == ["09:00–10:30", "19:00–21:00"]
+  expect drawn_periods(tab, "#row-orchard .turn") == [(18, 21), (38, 42)]
+}
