@@ -24,25 +24,38 @@ The plan is kept in the browser, and changes can be undone until you reload.
 These are **proved** for every plan, and every half hour of its timetable:
 
 - A protected block is never switched off.
-- The releases never add up to more than the stored energy, and the next day starts with just what was left.
-- When a block starts a turn, no eligible block that keeps its power has had fewer minutes off. When turns end early, those with the most minutes get their power back first. The minutes are those in the timetable, plus those from earlier days.
+- The releases never add up to more than the stored energy, and the timetable never counts on more water than that.
+- When a block starts a turn, no eligible block that keeps its power has had fewer minutes off. The minutes are those in the timetable, plus those from earlier days.
+- Turns that have begun go on before new ones start. When they end early, those with the most minutes get their power back first. Ties go off in the order of the list, and who's next in line follows the same order.
+- The cutting stops as soon as the load fits, so the last block to go off couldn't have stayed on, even in a tie.
+- No turn runs over, and no rest is cut short. That holds across midnight too, if both days have the same terms. A block is passed over as resting only when its row shows that it is.
 - A block with power draws its share of the demand, and a surge too if it was off in the period before.
-- A period is short by just what the supply and the water don't cover, and only when every eligible block is off.
-- The cutting stops as soon as the load fits.
-- Only eligible blocks go off. That goes by a count of how long each has been off or on, and the counting is only tested.
+- A period counts as short if it lacks even one kilowatt, by just what it lacks, and only when every eligible block is off.
+- Joining periods into turns and shortfalls loses none and adds none.
 
-It's also proved that joining periods into turns loses none and adds none, and that the hour that's named as best has the highest of the bars that it's chosen from.
+These are **proved** of changes to the plan, and of the advice:
+
+- The next day keeps the demand, the supply, the terms and the protected blocks. It starts with just the water that was left, none of it released, and with each block's minutes, turn and rest as they stood at midnight.
+- If the store is made too small for the releases, each shrinks in proportion, rounded down to a whole megawatt. Otherwise they stay as they were.
+- Setting a level or dragging a curve changes nothing but that curve.
+- "Spend it for me" changes only the releases. It never raises the person-hours at risk, and raises those in the dark only to lower those at risk.
+- Each bar is the change in the day's person-hours when that hour's water is taken away, or more is added. The hour that's named as best has the highest of the bars that it's chosen from.
+
+The proofs stop at the files in rules/, and say nothing of a call that panics. The last two rules go by the count of person-hours, which is only tested.
 
 These are **only tested**:
 
-- No turn runs over, no rest is cut short, and ties go in the order of the list. The whole timetable is compared with a slow, plain scheduler on generated plans.
-- The person-hours, and so the height of each bar.
-- "Spend it for me" changes only the releases, and never leaves more people at risk. It may accept more outages to cover a shortfall, and it may miss the best curve of all.
-- Everything that's drawn, including the marks on short periods, and dragging, Undo, saving and the CSV.
+- The person-hours, and the sum that explains each period. The timetable and its person-hours are compared with a slow, plain scheduler on generated plans, and the timetable for three days on end.
+- Everything that's shown, including the marks on short periods. Each turn and shortfall is read back from the timeline, the list and the CSV, and compared with that scheduler. Chromium checks a few days' layout, and no test looks at the colors.
+- That each control changes the right part of the plan, where a drag puts a curve, Undo, saving, and two tabs at once.
+- That "Spend it for me" finds a better curve. It may miss the best of all.
+
+A saved plan is **checked each time it's read**. If it overdraws its reservoir, breaks a limit or has counts that could overflow, it isn't used, and the page opens on the first scenario.
 
 ## What the brief left open
 
 - **Eligible** means neither protected nor resting. A turn that has begun goes on while it's needed, up to the longest turn, and then the block rests. So a period can be marked short while resting blocks have power.
+- **Terms that change on a later day** apply from that day's midnight, even to a turn or a rest that began before it.
 - **The surge** is a percentage of the block's load, for its first half hour back.
 - **Sparing people** is measured in person-hours over the whole day, by scheduling the day again. So the bars are uneven, and one can be negative.
 - **A shortfall** counts its share of the people who are still connected as at risk. The bars include them, or falling short would look like a saving.
@@ -52,7 +65,7 @@ These are **only tested**:
 
 | In site/src | What it has |
 |-|-|
-| rules/ | The model, with no vars or views. Start with promises.stet, rotation.stet and timetable.stet |
+| rules/ | The model, with no vars or views. Start with promises.stet, rotation.stet and timetable.stet. The plain scheduler is plain.tests |
 | desk.stet, moment.stet, advice.stet | The state: the plan and its history, the time of day, and what the water is worth |
 | views/ | A file for each part of the page, beside its styles and its page tests |
 
