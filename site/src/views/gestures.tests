@@ -1,5 +1,12 @@
 // Pointer steps for the page tests.
-import test_tabs { BrowserTab, css }
+import test_tabs { BrowserTab, css, open_blank_tab }
+
+pub fn open_touch_tab() -> BrowserTab {
+  tab = open_blank_tab()
+  tab.add_touch_screen()
+  tab.visit("/")
+  tab
+}
 
 // Points at a level in the middle of an hour. The plot is "#power" or "#water".
 pub fn aim(tab: BrowserTab, plot: Str, hour: Int, mw: Int) {

@@ -1,5 +1,5 @@
-import test_tabs { css, open_blank_tab, open_tab }
-import ./gestures { aim, drag, levels }
+import test_tabs { css, open_tab }
+import ./gestures { aim, drag, levels, open_touch_tab }
 
 with test_tabs
 
@@ -51,9 +51,7 @@ test "the keys move along a curve and change it, as far as its limits" {
 }
 
 test "a finger drags a curve, and a second finger is ignored" {
-  tab = open_blank_tab()
-  tab.add_touch_screen()
-  tab.visit("/")
+  tab = open_touch_tab()
   box = tab.bounding_box(css("#power"))
   x = box.width * 2.5 / 24.0
   tab.finger_down(css("#power"), x, box.height * 0.4)

@@ -1,5 +1,5 @@
 import test_tabs { css, open_tab }
-import ./gestures { levels }
+import ./gestures { levels, open_touch_tab }
 
 with test_tabs
 
@@ -37,4 +37,29 @@ test "with no surge, none is drawn" {
   expect tab.count(css("rect.surge")) > 0 and tab.count(css(".surges")) > 0
   tab.type("Restart surge", "0")
   expect tab.count(css("rect.surge")) == 0 and tab.count(css(".surges")) == 0
+}
+
+// The slider moves in tens, so it rests at 120 for the 115 MWh that's carried over.
+test "a slider that's pulled away and back saves what it shows" {
+  tab = open_tab("/")
+  tab.press_in("Water at 03:00", "up")
+  tab.click("Next day")
+  thumb = 8.0 + (tab.bounding_box("Stored water").width - 16.0) * 0.12
+  tab.point_at("Stored water", thumb, 8.0)
+  tab.pointer_down()
+  tab.point_at("Stored water", thumb + 40.0, 8.0)
+  tab.point_at("Stored water", thumb, 8.0)
+  tab.pointer_up()
+  expect tab.texts(css("#water-left")) == ["120 of 120 MWh left"]
+  tab.reload()
+  expect tab.texts(css("#water-left")) == ["120 of 120 MWh left"]
+}
+
+test "scrolling a phone from the store's slider leaves the store alone" {
+  tab = open_touch_tab()
+  tab.resize(390, 700)
+  tab.finger_down("Stored water", 120.0, 8.0)
+  tab.finger_move("Stored water", 120.0, -100.0)
+  tab.finger_up()
+  expect tab.texts(css("#water-left")) == ["120 of 360 MWh left"] and tab.is_disabled("Undo")
 }
