@@ -63,3 +63,28 @@ test "scrolling a phone from the store's slider leaves the store alone" {
   tab.finger_up()
   expect tab.texts(css("#water-left")) == ["120 of 360 MWh left"] and tab.is_disabled("Undo")
 }
+
+type Ending = lift | lift_elsewhere | escape | interruption
+
+test "however a slide ends, it's either saved or dropped" {
+  slider = each("Stored water", "Restart surge", "Longest turn", "Rest after a turn")
+  ending = each(Ending.all)
+  tab = open_touch_tab()
+  tab.resize(1280, 1200)
+  figures = css(".settings b, #dark, #water-left")
+  before = tab.texts(figures)
+  tab.finger_down(slider, 100.0, 8.0)
+  tab.finger_move(slider, 150.0, 8.0)
+  slid = tab.texts(figures)
+  expect slid != before
+
+  if ending == :lift_elsewhere { tab.finger_move(slider, 150.0, 60.0) }
+  if ending == :escape { tab.press("escape") }
+  if ending == :interruption { tab.cancel_touch() } else { tab.finger_up() }
+
+  is_kept = ending is :lift | :lift_elsewhere
+  expected = if is_kept { slid } else { before }
+  expect tab.texts(figures) == expected and tab.is_enabled("Undo") == is_kept
+  tab.reload()
+  expect tab.texts(figures) == expected
+}
