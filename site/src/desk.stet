@@ -92,6 +92,11 @@ pub fn preview(make_change: fn(edit Plan)) {
   @work = if draft == @settled { :idle } else { :sliding(draft) }
 }
 
+pub fn end_slide(keeps_change: Bool) {
+  if @work is not :sliding(_) { return }
+  if keeps_change { finish() } else { cancel() }
+}
+
 // Any other change takes the search's place, and so ends it.
 pub action spend_water() {
   restart if running

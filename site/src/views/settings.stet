@@ -55,6 +55,8 @@ view SpanSlider(label: Str, span: Span, on.slide: Span) {
   />
 }
 
+// A browser sends no change for a slider that ends where it began, or whose touch is interrupted.
+// It also cancels the pointer when a touch turns out to be a scroll.
 view Slider(label: Str, shown: Str, amount: Int, on.slide: Int, ...input) {
   <label>
     <span>{label} <b>{shown}</b></span>
@@ -64,7 +66,9 @@ view Slider(label: Str, shown: Str, amount: Int, on.slide: Int, ...input) {
       aria-valuetext={shown}
       value={amount}
       on.input={on.slide(value)}
-      on.change={desk.finish()}
+      on.change={desk.end_slide(true)}
+      on.pointerup={desk.end_slide(true)}
+      on.pointercancel={desk.end_slide(false)}
       ...
     />
   </label>
