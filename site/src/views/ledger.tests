@@ -1,5 +1,5 @@
 import test_tabs { BrowserTab, css, open_tab }
-import ./gestures { levels }
+import ./gestures { levels, open_touch_tab }
 
 with test_tabs
 
@@ -64,4 +64,13 @@ test "late in the day, those with the fewest minutes are next" {
   tab.focus("Demand at 23:00")
   expect tab.texts(css("#queue"))
     == ["Next in line: Riverside (120 min), Saltmarsh (120 min), Old Town (150 min)."]
+}
+
+test "a typed level isn't lost when a finger picks another time" {
+  tab = open_touch_tab()
+  tab.type("Supply in this hour", "555")
+  tab.finger_down("Time of day", 20.0, 5.0)
+  tab.finger_up()
+  expect tab.texts(css(".ledger h2")) == ["The sum for 01:30–02:00"]
+  expect levels(tab, "supply", [1, 19]) == [480, 555]
 }
