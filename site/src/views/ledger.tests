@@ -74,3 +74,26 @@ test "a typed level isn't lost when a finger picks another time" {
   expect tab.texts(css(".ledger h2")) == ["The sum for 01:30–02:00"]
   expect levels(tab, "supply", [1, 19]) == [480, 555]
 }
+
+test "whatever changes the hour, a typed level is saved for its own hour and no other" {
+  target = each(css("#power"), css("#water"), css("#worth-0"), css(".overlay"), "Time of day")
+  is_touch = each(false, true)
+  tab = if is_touch { open_touch_tab() } else { open_tab("/") }
+  hours = List.filled_by(24, hour => hour)
+  var expected = levels(tab, "supply", hours)
+  expected[19] = 555
+
+  tab.type("Supply in this hour", "555")
+  if is_touch {
+    tab.finger_down(target, 10.0, 10.0)
+    tab.finger_up()
+  } else {
+    tab.point_at(target, 10.0, 10.0)
+    tab.pointer_down()
+    tab.pointer_up()
+  }
+
+  expect tab.value("Supply in this hour") == "480"
+  tab.reload()
+  expect levels(tab, "supply", hours) == expected
+}
