@@ -1,5 +1,6 @@
 // The time of day that the page is looking at.
 import ./desk
+import ./entry
 import ./rules/clock { Hour, PeriodNumber, first_period_of, hour_of, period_count }
 
 pub var number: PeriodNumber = first_period_of(19)
@@ -9,6 +10,7 @@ pub live period = desk.timetable.periods[@number]
 pub var is_playing = false
 
 pub fn go_to(period: PeriodNumber) {
+  entry.enter()
   pause()
   @number = period
 }
@@ -17,7 +19,10 @@ pub fn go_to_hour(hour: Hour) {
   go_to(if hour == @hour { @number } else { first_period_of(hour) })
 }
 
-pub fn play() { @is_playing = true }
+pub fn play() {
+  entry.enter()
+  @is_playing = true
+}
 
 pub fn pause() { @is_playing = false }
 

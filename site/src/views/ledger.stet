@@ -1,6 +1,7 @@
 // The arithmetic of one period, with fields for typing its hour's levels exactly.
 import widgets/toasts
 import ../desk
+import ../entry
 import ../moment
 import ../rules/balance { Balance }
 import ../rules/curve { Curve }
@@ -59,14 +60,26 @@ view Amount(tone: Literal, label: Str, kw: Int, ...div) {
 
 view Level(curve: Curve, sign: Str) {
   live level = curve.level(desk.plan, moment.hour)
+  var typed: Int? = @level
 
-  fn enter(wanted: Int) {
-    desk.set_level(curve, moment.hour, wanted)
-    if wanted < 0 or wanted > curve.limit {
-      toasts.show("{curve.label} can be from 0 to {curve.limit} MW, so it's now {@level} MW.")
-    } else if @level < wanted {
-      toasts.show("The reservoir only has enough for {@level} MW in this hour.")
+  fn show_level() {
+    entry.drop(curve)
+    @typed = @level
+  }
+
+  task follow_plan {
+    restart on @level, moment.hour
+
+    show_level()
+  }
+
+  fn enter() {
+    if @typed is none {
+      toasts.show("That isn't a whole number, so it's still {@level} MW.")
     }
+
+    entry.enter()
+    show_level()
   }
 
   <div class={curve.name}>
@@ -76,9 +89,11 @@ view Level(curve: Curve, sign: Str) {
         key={moment.hour}
         inputmode="numeric"
         aria-label="{curve.label} in this hour"
-        value={@level}
+        value={edit @typed}
         on.focus={moment.pause()}
-        on.change={enter(value)}
+        on.input={entry.hold(curve, moment.hour, @typed)}
+        on.change={enter()}
+        on.blur={enter()}
       />
       " MW"
     </dd>

@@ -50,6 +50,22 @@ test "what isn't a number changes nothing" {
   tab = open_tab("/")
   enter(tab, "Supply in this hour", each("", "lots", "4.5"))
   expect levels(tab, "supply", [19]) == [400] and tab.is_disabled("Undo")
+  expect tab.is_visible("That isn't a whole number, so it's still 400 MW.")
+}
+
+test "a touch doesn't enter the start of something that isn't a number" {
+  tab = open_touch_tab()
+  tab.type("Supply in this hour", "4.5")
+  tab.finger_down("Time of day", 20.0, 5.0)
+  tab.finger_up()
+  expect tab.value("Supply in this hour") == "480" and tab.is_disabled("Undo")
+}
+
+test "a field follows the plan once its level has been entered" {
+  tab = open_tab("/")
+  enter(tab, "Supply in this hour", "437")
+  tab.click("Undo")
+  expect tab.value("Supply in this hour") == "400" and tab.is_disabled("Undo")
 }
 
 test "a level that's left half typed goes to the hour that it was typed for" {
