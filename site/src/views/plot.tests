@@ -62,6 +62,17 @@ test "a finger drags a curve, and a second finger is ignored" {
   expect levels(tab, "supply", [2]) == [200] and levels(tab, "release", [2]) == [0]
 }
 
+test "a thumb that rests on the power chart doesn't release the reservoir" {
+  tab = open_touch_tab()
+  water = tab.bounding_box(css("#water"))
+  tab.finger_down(css("#power"), 10.0, 10.0)
+  tab.finger_down(css("#water"), water.width * 4.5 / 24.0, water.height * 0.9, finger: 2)
+  tab.finger_move(css("#power"), 13.0, 12.0)
+  tab.finger_up(finger: 2)
+  tab.finger_up()
+  expect levels(tab, "release", [0, 1, 2, 3]) == [0, 0, 0, 0]
+}
+
 test "a dot at zero can be picked up by its lower half, and dragged past the top" {
   tab = open_tab("/")
   drag(tab, "#water", (2, -3), (2, 200))
