@@ -1,8 +1,8 @@
 // Pointer steps for the page tests.
 import test_tabs { BrowserTab, css, open_blank_tab }
 
-pub fn open_touch_tab() -> BrowserTab {
-  tab = open_blank_tab()
+pub fn open_touch_tab(browser: Str = "tab") -> BrowserTab {
+  tab = open_blank_tab(browser: browser)
   tab.add_touch_screen()
   tab.visit("/")
   tab

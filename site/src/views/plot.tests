@@ -73,6 +73,32 @@ test "a thumb that rests on the power chart doesn't release the reservoir" {
   expect levels(tab, "release", [0, 1, 2, 3]) == [0, 0, 0, 0]
 }
 
+// The first finger holds the supply, holds the water, or rests on neither.
+test "whatever a second finger does, the curves end as the first alone would leave them" {
+  (plot, height) = each(("#power", 0.4), ("#water", 0.6), ("#power", 0.05))
+  other = each(css("#power"), css("#water"), "Restart surge")
+  expect curves_after_touch(plot, height, other) == curves_after_touch(plot, height, none)
+}
+
+fn curves_after_touch(plot: Str, height: F64, other: Str?) -> List<Text> {
+  tab = open_touch_tab(browser: if other is none { "one finger" } else { "two fingers" })
+  tab.resize(1280, 1200)
+  box = tab.bounding_box(css(plot))
+  x = box.width * 2.5 / 24.0
+  tab.finger_down(css(plot), x, box.height * height)
+  if other is some(target) { tab.finger_down(target, 60.0, 10.0, finger: 2) }
+  tab.finger_move(css(plot), x, box.height * 0.75)
+  if other is some(target) {
+    tab.finger_move(target, 140.0, 10.0, finger: 2)
+    tab.finger_up(finger: 2)
+  }
+
+  tab.finger_up()
+  ["#power .curve.supply", "#power .curve.demand", "#water .curve"].map(
+    curve => tab.attribute(css(curve), "d") else panic("it isn't drawn")
+  )
+}
+
 test "a dot at zero can be picked up by its lower half, and dragged past the top" {
   tab = open_tab("/")
   drag(tab, "#water", (2, -3), (2, 200))
