@@ -84,8 +84,10 @@ pub fn move_stroke(point: Point) {
   if edit @work is :dragging(stroke) { stroke.move_to(point) }
 }
 
-// Each preview starts from the settled plan, so a slider that's pulled back loses nothing.
+// Each preview starts from the settled plan, so a slider that's pulled back loses nothing. A
+// second finger can't take a drag's place.
 pub fn preview(make_change: fn(edit Plan)) {
+  if @work is :dragging(_) { return }
   if @is_searching { finish() }
   var draft = copy @settled
   make_change(edit draft)

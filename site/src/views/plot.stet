@@ -12,6 +12,9 @@ import ./steps
 const mouse_reach = 14.0
 const finger_reach = 24.0
 
+// There's only one stroke at a time, so while this pointer is down, every plot ignores the others.
+var pointer: Int? = none
+
 // `children` are drawn under the curves, in periods across and megawatts up. If the plot
 // `is_canvas`, a press away from its curve brings the curve there.
 pub view Plot(
@@ -22,8 +25,6 @@ pub view Plot(
   children: view(),
   ...div,
 ) {
-  // A second finger is ignored while this one is down.
-  var pointer: Int? = none
   var hovered: Curve? = none
   live held = desk.held_curve
 
@@ -43,7 +44,7 @@ pub view Plot(
   }
 
   fn press(event: PointerEvent) {
-    if event.button != 0 or @pointer is not none or @held is not none { return }
+    if event.button != 0 or @pointer is not none { return }
     @pointer = event.id
     moment.go_to(period_at(event))
     point = point_of(event)
