@@ -24,3 +24,11 @@ test "the tank is as full as the share of water that's left" {
   tab.type("Stored water", "960")
   expect (tab.attribute(css(".tank div"), "style") else "").contains("height: 75%")
 }
+
+// The 120 MWh that's left is enough for 5 MW more in each hour.
+test "lifting the whole curve further than the store allows lifts every hour alike" {
+  tab = open_tab("/")
+  tab.key_down("shift")
+  drag(tab, "#water", (17, 60), (17, 80))
+  expect levels(tab, "release", [0, 5, 6, 17, 23]) == [5, 5, 5, 65, 5]
+}
