@@ -48,6 +48,15 @@ pub fn Stroke.new(
 pub fn Stroke.move_to(edit self, point: Point) {
   claim @before == old @before and @curve == old @curve
 
+  // A whole curve keeps its shape: every hour moves by one amount, as far as its limits.
+  claim if @is_whole {
+    any by_mw: Int {
+      every hour: Hour {
+        @curve.level(@plan, hour) == (@curve.level(@before, hour) + by_mw).clamp(0, @curve.limit)
+      }
+    }
+  }
+
   if @is_whole { @lift(snapped(point.mw - @first.mw)) } else { @draw_to(point) }
   @last = point
 }

@@ -1,4 +1,4 @@
-import ./samples { flat_plan }
+import ./samples { Sketch, flat_plan }
 
 test "the nearer curve is the one that's picked up" {
   plan = flat_plan(460)
@@ -35,4 +35,19 @@ test "a whole curve that's pushed into the ceiling gets its shape back" {
   expect stroke.plan.demand[11..13] == [750, 800]
   stroke.move_to(Point { hour: 8, mw: 480 })
   expect stroke.plan.demand[11..13] == [480, 680]
+}
+
+test "a whole curve goes as far as it's pulled, or as the store allows" (sketch: Sketch, pull: i8) {
+  (plan, curve) = (sketch.plan(), each(Curve.all))
+  wanted = Int(pull) / 5 * 5
+  var stroke = Stroke(plan, curve, Point { hour: 3, mw: 0 }, is_whole: true)
+  stroke.move_to(Point { hour: 3, mw: wanted })
+
+  var expected = List<Int>()
+  for by_mw in min(wanted, 0)..=wanted {
+    levels = curve.levels(plan).map(level => (level + by_mw).clamp(0, curve.limit))
+    if curve != :release or levels.sum() <= plan.reservoir.stored { expected = levels }
+  }
+
+  expect curve.levels(stroke.plan) == expected
 }
