@@ -39,6 +39,22 @@ pub fn Reservoir.set_release(edit self, hour: Hour, wanted: Int) {
   @releases[hour] = wanted.clamp(0, min(turbine_mw, @releases[hour] + @left()))
 }
 
+// Moves every hour's release by one amount, which is as much of what's wanted as the store allows.
+pub fn Reservoir.lifted(self, wanted: Int) -> Reservoir {
+  claim result.stored == @stored
+  claim any by_mw: Int {
+    every hour: Hour { result.releases[hour] == (@releases[hour] + by_mw).clamp(0, turbine_mw) }
+  }
+
+  for by_mw in reverse -turbine_mw..=wanted.clamp(-turbine_mw, turbine_mw) {
+    var releases = copy @releases
+    for edit release in releases { release = (release + by_mw).clamp(0, turbine_mw) }
+    if releases.sum() <= @stored { return Reservoir { stored: @stored, releases } }
+  }
+
+  panic("releasing nothing fits in any store")
+}
+
 // If the releases no longer fit in the new store, they all shrink in proportion, rounded down.
 pub fn Reservoir.resized(self, stored: Stored) -> Reservoir {
   claim result.stored == stored

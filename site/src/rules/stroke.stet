@@ -45,17 +45,18 @@ pub fn Stroke.new(
   Stroke { curve, plan, before: plan, first: at, last: at, offset, is_whole }
 }
 
-pub fn Stroke.move_to(edit self, point: Point) {
-  claim @before == old @before and @curve == old @curve
-
-  // A whole curve keeps its shape: every hour moves by one amount, as far as its limits.
-  claim if @is_whole {
-    any by_mw: Int {
-      every hour: Hour {
-        @curve.level(@plan, hour) == (@curve.level(@before, hour) + by_mw).clamp(0, @curve.limit)
-      }
+// Whether every hour has moved by one amount, as far as the curve's limits.
+spec fn keeps_shape(curve: Curve, plan: Plan, before: Plan) -> Bool {
+  any by_mw: Int {
+    every hour: Hour {
+      curve.level(plan, hour) == (curve.level(before, hour) + by_mw).clamp(0, curve.limit)
     }
   }
+}
+
+pub fn Stroke.move_to(edit self, point: Point) {
+  claim @before == old @before and @curve == old @curve
+  claim if @is_whole { keeps_shape(@curve, @plan, @before) }
 
   if @is_whole { @lift(snapped(point.mw - @first.mw)) } else { @draw_to(point) }
   @last = point
@@ -63,8 +64,19 @@ pub fn Stroke.move_to(edit self, point: Point) {
 
 // This starts from the first plan each time, so a curve that hits a limit gets its shape back.
 fn Stroke.lift(edit self, by_mw: Int) {
+  claim keeps_shape(@curve, @plan, @before)
+
   @plan = @before
+  if @curve == :release {
+    @plan.reservoir = @before.reservoir.lifted(by_mw)
+    return
+  }
+
   for hour in 0..hour_count {
+    invariant every done in 0..hour {
+      @curve.level(@plan, done) == (@curve.level(@before, done) + by_mw).clamp(0, @curve.limit)
+    }
+
     @curve.set(edit @plan, hour, @curve.level(@before, hour) + by_mw)
   }
 }
