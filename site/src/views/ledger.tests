@@ -82,6 +82,15 @@ test "late in the day, those with the fewest minutes are next" {
     == ["Next in line: Riverside (120 min), Saltmarsh (120 min), Old Town (150 min)."]
 }
 
+// Market's turn has just ended early, and it rests until 19:30. Saltmarsh goes off at 18:00.
+test "a block that has just got its power back isn't next in line" {
+  tab = open_tab("/")
+  tab.type("Time of day", "35")
+  expect tab.texts(css("#tile-market small")) == ["Back, surging"]
+  expect tab.texts(css("#queue"))
+    == ["Next in line: Saltmarsh (0 min), College (60 min), Orchard (90 min)."]
+}
+
 test "a typed level isn't lost when a finger picks another time" {
   tab = open_touch_tab()
   tab.type("Supply in this hour", "555")
