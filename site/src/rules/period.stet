@@ -69,6 +69,15 @@ pub fn Period.next_in_line(self, plan: Plan) -> List<Block> {
     }
   }
 
+  // Nobody is warned ahead of a block with fewer minutes, or while they're owed a rest.
+  claim every later in 0..result.size {
+    every earlier in 0..later {
+      @before[Int(result[earlier])].minutes_off <= @before[Int(result[later])].minutes_off
+    }
+  }
+
+  claim every block in result { promises.can_go_off_next(plan, self, Int(block)) }
+
   waiting = rotation.queue(contenders(plan, @number, @before)).filter(block => not @is_off[block])
   waiting.map(block => Block.all[block])
 }

@@ -121,6 +121,13 @@ pub spec fn is_waiting(plan: Plan, period: Period, block: Int) -> Bool {
   is_eligible(plan, period, block) and not period.is_off[block]
 }
 
+// Whether a block has power, and the terms would let it go off in the period after this one.
+pub spec fn can_go_off_next(plan: Plan, period: Period, block: Int) -> Bool {
+  before = period.before[block]
+  rested = if before.is_off { 30 } else { before.streak + 30 }
+  not plan.is_protected[block] and not period.is_off[block] and rested >= plan.terms.rest
+}
+
 // A block with power takes its share of the demand, and the surge too if it has just come back.
 spec fn wanted_kw(plan: Plan, period: Period, block: Int) -> Int {
   usual = plan.demand[period.number / 2] * 10 * Block.all[block].share

@@ -43,7 +43,9 @@ pub fn Reservoir.set_release(edit self, hour: Hour, wanted: Int) {
 pub fn Reservoir.lifted(self, wanted: Int) -> Reservoir {
   claim result.stored == @stored
   claim any by_mw: Int {
-    every hour: Hour { result.releases[hour] == (@releases[hour] + by_mw).clamp(0, turbine_mw) }
+    every hour: Hour {
+      result.releases[hour] == (@releases[hour] + by_mw).clamp(0, turbine_mw)
+    }
   }
 
   for by_mw in reverse -turbine_mw..=wanted.clamp(-turbine_mw, turbine_mw) {
