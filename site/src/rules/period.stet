@@ -57,10 +57,12 @@ fn contenders(plan: Plan, number: PeriodNumber, before: [Standing]) -> List<Cont
   })
 }
 
-// The eligible blocks that still have power, in the order that they'd lose it.
+// The blocks that could start a turn, in the order that they would. One whose turn has just ended
+// early is left out, since its rest has begun.
 pub fn Period.next_in_line(self, plan: Plan) -> List<Block> {
   claim every block: Block {
-    result.has(block) == promises.is_waiting(plan, self, Int(block))
+    result.has(block)
+      == (promises.is_waiting(plan, self, Int(block)) and not @before[Int(block)].is_off)
   }
 
   claim every later in 0..result.size {
@@ -78,7 +80,8 @@ pub fn Period.next_in_line(self, plan: Plan) -> List<Block> {
 
   claim every block in result { promises.can_go_off_next(plan, self, Int(block)) }
 
-  waiting = rotation.queue(contenders(plan, @number, @before)).filter(block => not @is_off[block])
+  queue = rotation.queue(contenders(plan, @number, @before))
+  waiting = queue.filter(block => not @is_off[block] and not @before[block].is_off)
   waiting.map(block => Block.all[block])
 }
 
