@@ -30,6 +30,13 @@ test "the sum for the first outage, and who's next" {
     == ["Next in line: Northgate (0 min), Orchard (0 min), College (0 min)."]
 }
 
+// 710 + 12.78 − 400 − 20 − 305.3 leaves 2.52 MW to spare.
+test "the sum for 19:30 adds up" {
+  tab = open_tab("/")
+  tab.type("Time of day", "39")
+  expect tab.texts(css("#surge dd, #shed dd, #result dd")) == ["12.78 MW", "305.3 MW", "2.52 MW"]
+}
+
 test "a typed level is exact, and one that's too high is explained" {
   tab = open_tab("/")
   enter(tab, "Supply in this hour", "437")
