@@ -2,6 +2,7 @@
 // with the plain scheduler's.
 import json
 import test_tabs { BrowserTab, css, open_tab }
+import ../rules/clock { PeriodNumber }
 import ../rules/plain { Slot }
 import ../rules/plan { Plan }
 import ../rules/samples { Sketch, barely_short_plan, flat_plan }
@@ -122,6 +123,20 @@ fn expect_moment(tab: BrowserTab, number: Int, slot: Slot) {
   } else {
     expect tab.texts(css("#result dt")) == ["= To spare"]
   }
+
+  [demand, supply, water] = ["Demand", "Supply", "Water"].map(
+    curve => kilowatts(tab.value("{curve} in this hour"))
+  ) else panic("there are three curves")
+  [surge, shed, answer] = tab.texts(css("#surge dd, #shed dd, #result dd")).map(kilowatts)
+    else panic("the sum has lost a line")
+  expect demand + surge - shed == slot.load_kw
+  expect demand + surge - supply - water - shed == if is_short { answer } else { -answer }
+}
+
+// Reads a figure such as "68.16 MW".
+fn kilowatts(figure: Text) -> Int {
+  mw = figure.cut(' ').0.to_float() else panic("the figure isn't a number")
+  (mw * 1000.0).round().to_int() else panic("the figure is too large")
 }
 
 test "the page shows every turn and every shortfall of each scenario" {
@@ -152,6 +167,11 @@ test "the town and its sum follow a cold snap through the day" {
   plan = Scenario.cold_snap.plan()
   tab = open_plan(plan)
   for number, slot in plain.first_day(plan) { expect_moment(tab, number, slot) }
+}
+
+test "the sum adds up as it's shown, in a generated plan" (sketch: Sketch, number: PeriodNumber) {
+  plan = sketch.plan()
+  expect_moment(open_plan(plan), number, plain.first_day(plan)[number])
 }
 
 // Hillcrest's 27,000 people go off for the one hour that has a gap.
