@@ -35,5 +35,5 @@ test "the spreadsheet has the turns and the shortfalls" {
 
 test "the spreadsheet has a shortfall of one kilowatt, and doesn't round it to nothing" {
   expect spreadsheet(Timetable(barely_short_plan())).lines()[1..]
-    == ["00:00,00:30,Shortfall,,,0.1 MW"]
+    == ["00:00,00:30,Shortfall,,,0.001 MW"]
 }

@@ -19,12 +19,13 @@ pub fn duration(minutes: Int) -> Text {
   if minutes % 60 == 0 { "{minutes / 60} h" } else { "{minutes / 60} h {minutes % 60} min" }
 }
 
-// This rounds up, so that a small shortfall never reads as zero.
+// Nothing is rounded, so that a sum adds up as it's shown, and a small shortfall never reads as
+// zero.
 pub fn megawatts(kw: Int) -> Text {
-  tenths = kw.ceil_div(100)
-  "{tenths / 10}.{tenths % 10} MW"
+  decimals = if kw % 100 == 0 { 1 } else if kw % 10 == 0 { 2 } else { 3 }
+  "{(F64(kw) / 1000.0).to_fixed(decimals)} MW"
 }
 
 expect hour(7) == "07:00" and span(37, 48) == "18:30–24:00"
 expect [0, 30, 60, 150].map(duration) == ["0 min", "30 min", "1 h", "2 h 30 min"]
-expect [0, 1, 35_000, 35_210].map(megawatts) == ["0.0 MW", "0.1 MW", "35.0 MW", "35.3 MW"]
+expect [0, 1, 35_000, 35_210].map(megawatts) == ["0.0 MW", "0.001 MW", "35.0 MW", "35.21 MW"]

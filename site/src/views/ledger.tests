@@ -13,9 +13,9 @@ fn enter(tab: BrowserTab, field: Str, text: Str) {
 test "the sum for the period that falls short" {
   tab = open_tab("/")
   expect tab.texts(css(".ledger h2")) == ["The sum for 19:00–19:30"]
-  expect tab.texts(css("#surge *")) == ["+ Restart surge", "68.2 MW"]
+  expect tab.texts(css("#surge *")) == ["+ Restart surge", "68.16 MW"]
   expect tab.texts(css("#shed *")) == ["− 8 blocks off", "347.9 MW"]
-  expect tab.texts(css("#result *")) == ["= Still short", "10.3 MW"]
+  expect tab.texts(css("#result *")) == ["= Still short", "10.26 MW"]
   expect tab.has_text(css("#queue"), "Nobody else can go off.")
 }
 

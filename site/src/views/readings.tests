@@ -21,8 +21,15 @@ fn time(number: Int) -> Text {
   "{(number / 2).zero_pad(2)}:{if number % 2 == 0 { "00" } else { "30" }}"
 }
 
-// Amounts are rounded up to a tenth.
-fn megawatts(kw: Int) -> Text { "{(F64((kw + 99) / 100) / 10.0).to_fixed(1)} MW" }
+// Amounts are exact, with at least one decimal.
+fn megawatts(kw: Int) -> Text {
+  var figure = "{kw / 1000}.{(kw % 1000).zero_pad(3)}"
+  for _ in 0..2 {
+    if figure.ends_with("0") { figure.truncate(figure.size - 1) }
+  }
+
+  "{figure} MW"
+}
 
 // Each unbroken stretch of the slots that are marked, as in "07:00–09:00".
 fn spans(slots: [Slot], is_marked: fn(Slot) -> Bool) -> List<Text> {
@@ -160,7 +167,7 @@ test "a shortfall of one kilowatt has every mark" {
   tab = open_plan(plan)
   expect_moment(tab, 0, plain.first_day(plan)[0])
   expect tab.texts(css("#short, #at-risk, #result dd"))
-    == ["30 min", "240 person-hours at risk", "0.1 MW"]
+    == ["30 min", "240 person-hours at risk", "0.001 MW"]
 }
 
 test "the town and its sum follow a cold snap through the day" {
