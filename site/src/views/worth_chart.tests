@@ -48,3 +48,9 @@ test "a bar adds to the water that's there, as far as the turbines allow" {
   expect levels(tab, "release", [17]) == [120]
   expect tab.attribute(css("#worth-17"), "aria-disabled") == "true"
 }
+
+test "the keys can find out what an hour's water spares" {
+  tab = open_tab("/")
+  tab.press_in("Water at 21:00", "right")
+  expect tab.is_visible("22:00. Adding 40 MWh spares 55,500 person-hours.")
+}
