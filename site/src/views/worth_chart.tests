@@ -54,3 +54,16 @@ test "the keys can find out what an hour's water spares" {
   tab.press_in("Water at 21:00", "right")
   expect tab.is_visible("22:00. Adding 40 MWh spares 55,500 person-hours.")
 }
+
+test "every tooltip that Tab skips can be read by going through the day with the keys" {
+  tab = open_tab("/")
+  expect tab.count(css("[data-tip][tabindex='-1'], [data-tip]:not(button)")) == hour_count
+  tab.focus("Water at 00:00")
+  for hour in 0..hour_count {
+    tip = tab.attribute(css("#worth-{hour}"), "data-tip") else panic("the bar has no tooltip")
+    expect tab.is_visible(tip)
+    tab.press("right")
+  }
+
+  expect tab.is_disabled("Undo")
+}
