@@ -52,6 +52,18 @@
   opacity: 1;
 }
 
+.reading {
+  grid-column: 2 / -1;
+  margin: 0.25rem 0 0;
+  color: var(--muted-foreground);
+  font-size: 0.75rem;
+}
+
+/* The text may wrap here, and the page mustn't jump as the hour changes. */
+@media (width < 44rem) {
+  .reading { min-height: 2lh }
+}
+
 .advice {
   display: flex;
   flex-wrap: wrap;

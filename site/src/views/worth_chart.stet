@@ -2,6 +2,7 @@
 import icons { Icon }
 import ../advice
 import ../desk
+import ../moment
 import ../rules/clock { hour_count }
 import ../rules/worth { Worth }
 import ../words
@@ -42,6 +43,8 @@ pub view WorthChart() {
         </button>
       }
     </div>
+    // Only a mouse can get a bar's tooltip, so the hour that's picked has its figures written out.
+    <p class="reading">{describe(advice.released[moment.hour], advice.next_lots[moment.hour])}</p>
   </div>
 }
 
