@@ -67,3 +67,11 @@ test "every tooltip that Tab skips can be read by going through the day with the
 
   expect tab.is_disabled("Undo")
 }
+
+test "the day after the last of the water, the advice is to store some" {
+  tab = open_tab("/")
+  for _ in 0..3 { tab.click("Release it") }
+  tab.click("Next day")
+  expect tab.texts(css("#best-next, #best-released"))
+    == ["The reservoir is empty. Raise the stored water to fill it.", "None is released."]
+}
