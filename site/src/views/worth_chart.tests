@@ -1,4 +1,6 @@
+import json
 import test_tabs { css, open_tab }
+import ../rules/samples { flat_plan }
 import ./gestures { levels }
 
 with test_tabs
@@ -74,4 +76,18 @@ test "the day after the last of the water, the advice is to store some" {
   tab.click("Next day")
   expect tab.texts(css("#best-next, #best-released"))
     == ["The reservoir is empty. Raise the stored water to fill it.", "None is released."]
+}
+
+test "the advice only asks for what can be done" {
+  (supply, stored, released) = (each(300, 480, 500), each(0, 5, 100), each(0, 5, 100))
+  plan = flat_plan(supply, stored: stored).with_release(3, released)
+  tab = open_tab("/")
+  tab.store(:local, "blackout-turns", json.encode(plan))
+  text = tab.texts(css("#best-next, #best-released")).join(" ").lower_ascii()
+  if text.contains("lower one hour") { expect plan.reservoir.released() > 0 }
+  if ["draw", "press a bar", "adding"].any(word => text.contains(word)) {
+    expect plan.reservoir.left() > 0
+  }
+
+  expect text.contains("is empty") == (stored == 0 and supply < 500)
 }
