@@ -84,6 +84,8 @@ pub view Advice() {
           " Adding {best.mwh} MWh {effect(best.spared)}."
         } else if desk.toll.person_hours() == 0 {
           <b>"Nobody loses power,"</b> " so no more water is needed."
+        } else if desk.plan.reservoir.stored == 0 {
+          <b>"The reservoir is empty."</b> " Raise the stored water to fill it."
         } else if desk.plan.reservoir.left() == 0 {
           <b>"No water is left."</b> " Lower one hour to raise another."
         } else {
@@ -93,6 +95,8 @@ pub view Advice() {
       <p id="best-released" class="muted">
         if advice.best_released is some(best) {
           "Of the water that's released, {words.hour(best.hour)} does the most. It {effect(best.spared)}."
+        } else if desk.plan.reservoir.stored == 0 {
+          "None is released."
         } else if desk.plan.reservoir.released() == 0 {
           "None is released yet. Draw on the water chart, or press a bar."
         } else {
