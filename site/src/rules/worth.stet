@@ -13,7 +13,12 @@ pub const lot_mwh = 40
 // since a block that comes back early may surge at a worse time.
 pub data Worth { hour: Hour, mwh: Int, spared: Int }
 
-fn person_hours(plan: Plan) -> Int { Toll(Timetable(plan)).person_hours() }
+fn person_hours(plan: Plan) -> Int {
+  spec toll = Toll(Timetable(plan))
+  claim result == toll.dark + toll.at_risk
+
+  Toll(Timetable(plan)).person_hours()
+}
 
 // What the water that's already in each hour spares, compared with not releasing it.
 pub fn of_released(plan: Plan) -> List<Worth> {
