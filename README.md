@@ -4,15 +4,21 @@ When there isn't enough electricity, somebody has to go without. On this page yo
 
 It's written in Stet, and runs in the browser with no server. Stet's pages are experimental, and this one has only been tried in Chromium.
 
+## Questions for the owner
+
+- **Should the best hour be allowed to add shortfalls?** It's the hour that spares the most person-hours, and one at risk counts the same as one in the dark. So in the cold snap, pressing "Release it" twice takes the time that's short from 3 hours to 4. "Spend it for me" puts those at risk first, and the bars could too.
+- **Should a rest give way to a shortfall?** It never does, so the opening day is short at 19:00 while six resting blocks have power. Cutting one of them would cover it.
+- **Should a turn that has begun give way to a block with fewer minutes?** It doesn't: the fewest minutes decide who starts a turn. Choosing afresh each half hour would mean more switching, and more surges.
+
 ## Using it
 
-- **Drag a dot** on a curve, or sweep sideways to redraw several hours. Shift moves the whole curve. With the keys, Tab to a curve and use the arrows.
-- **Draw on the water chart** to release the reservoir. The bars under it show what each hour's water spares, and what 40 MWh more would. "Release it" takes the best hour, and "Spend it for me" searches for a better curve.
-- **Press a block's name** in the timetable to protect it. The sliders set the store, the surge, the longest turn and the rest after one.
+- **Drag a dot** on a curve, or sweep sideways to redraw several hours. Shift moves the whole curve, as far as the store allows for the water. With the keys, Tab to a curve and use the arrows.
+- **Draw on the water chart** to release the reservoir. The bars under it show what each hour's water spares, and what 40 MWh more would, and the hour that's picked has its figures written out. "Release it" takes the best hour, and "Spend it for me" searches for a better curve.
+- **Press a block's name** in the timetable to protect it. The sliders set the store, the surge, the longest turn and the rest after one. The store's slider moves in tens, so it rests at the nearest ten to what's carried over.
 - **Pick a time, or play the day,** to see the town's lights and the sum for that half hour.
 - **"Next day"** carries over each block's minutes and the water that's left. The timetable can be read as a list, or downloaded as CSV.
 
-The plan is kept in the browser, and changes can be undone until you reload.
+The plan is kept in the browser, and the last 1,000 changes can be undone until you reload or another tab changes it.
 
     stet run --watch    # serves the page, with Node 22.15 or later
     stet test           # runs the tests, some of them in Chromium
@@ -26,28 +32,30 @@ These are **proved** for every plan, and every half hour of its timetable:
 - A protected block is never switched off.
 - The releases never add up to more than the stored energy, and the timetable never counts on more water than that.
 - When a block starts a turn, no eligible block that keeps its power has had fewer minutes off. The minutes are those in the timetable, plus those from earlier days.
-- Turns that have begun go on before new ones start. When they end early, those with the most minutes get their power back first. Ties go off in the order of the list, and who's next in line follows the same order.
+- Turns that have begun go on before new ones start. When they end early, those with the most minutes get their power back first. Ties go off in the order of the list.
+- Those who are next in line are the blocks that could start a turn, with the fewest minutes first. None of them is owed a rest.
 - The cutting stops as soon as the load fits, so the last block to go off couldn't have stayed on, even in a tie.
 - No turn runs over, and no rest is cut short. That holds across midnight too, if both days have the same terms. A block is passed over as resting only when its row shows that it is.
 - A block with power draws its share of the demand, and a surge too if it was off in the period before.
 - A period counts as short if it lacks even one kilowatt, by just what it lacks, and only when every eligible block is off.
 - Joining periods into turns and shortfalls loses none and adds none.
+- The person-hours in the dark are half an hour for each person in each period that they're off. Those at risk are each shortfall's share of the people who are still connected. Both are rounded up.
 
 These are **proved** of changes to the plan, and of the advice:
 
 - The next day keeps the demand, the supply, the terms and the protected blocks. It starts with just the water that was left, none of it released, and with each block's minutes, turn and rest as they stood at midnight.
 - If the store is made too small for the releases, each shrinks in proportion, rounded down to a whole megawatt. Otherwise they stay as they were.
-- Setting a level or dragging a curve changes nothing but that curve.
+- Setting a level or dragging a curve changes nothing but that curve. A curve that's moved whole keeps its shape, except where it meets a limit.
 - "Spend it for me" changes only the releases. It never raises the person-hours at risk, and raises those in the dark only to lower those at risk.
 - Each bar is the change in the day's person-hours when that hour's water is taken away, or more is added. The hour that's named as best has the highest of the bars that it's chosen from.
 
-The proofs stop at the files in rules/, and say nothing of a call that panics. The last two rules go by the count of person-hours, which is only tested.
+The proofs stop at the files in rules/, and say nothing of a call that panics.
 
 These are **only tested**:
 
-- The person-hours, and the sum that explains each period. The timetable and its person-hours are compared with a slow, plain scheduler on generated plans, and the timetable for three days on end.
+- The sum that explains each period, and that it adds up as it's shown. The timetable and its person-hours are also compared with a slow, plain scheduler on generated plans, and the timetable for three days on end.
 - Everything that's shown, including the marks on short periods. Each turn and shortfall is read back from the timeline, the list and the CSV, and compared with that scheduler. Chromium checks a few days' layout, and no test looks at the colors.
-- That each control changes the right part of the plan, where a drag puts a curve, Undo, saving, and two tabs at once.
+- That each control changes the right part of the plan, where a drag puts a curve, Undo, saving, two fingers, and two tabs at once.
 - That "Spend it for me" finds a better curve. It may miss the best of all.
 
 A saved plan is **checked each time it's read**. If it overdraws its reservoir, breaks a limit or has counts that could overflow, it isn't used, and the page opens on the first scenario.
@@ -58,7 +66,7 @@ A saved plan is **checked each time it's read**. If it overdraws its reservoir, 
 - **Terms that change on a later day** apply from that day's midnight, even to a turn or a rest that began before it.
 - **The surge** is a percentage of the block's load, for its first half hour back.
 - **Sparing people** is measured in person-hours over the whole day, by scheduling the day again. So the bars are uneven, and one can be negative.
-- **A shortfall** counts its share of the people who are still connected as at risk. The bars include them, or falling short would look like a saving.
+- **A shortfall** counts its share of the people who are still connected as at risk. The bars include them, so falling short isn't free, though it can still count for less than switching a whole block off.
 - **The curves** hold one level for each hour, and each block takes a fixed share of the demand. It's a model to learn from, and not one to run a grid by.
 
 ## The code
@@ -66,7 +74,7 @@ A saved plan is **checked each time it's read**. If it overdraws its reservoir, 
 | In site/src | What it has |
 |-|-|
 | rules/ | The model, with no vars or views. Start with promises.stet, rotation.stet and timetable.stet. The plain scheduler is plain.tests |
-| desk.stet, moment.stet, advice.stet | The state: the plan and its history, the time of day, and what the water is worth |
+| desk.stet, moment.stet, entry.stet, advice.stet | The state: the plan and its history, the time of day, a level that's being typed, and what the water is worth |
 | views/ | A file for each part of the page, beside its styles and its page tests |
 
 It uses Stet's look, icons, data table, undo, tabs, menus, dialog, toasts, tooltips and shortcuts. The timeline isn't a data table, since it's a drawing that has to line up with the charts. The list beside it is one.
