@@ -1,9 +1,28 @@
 import json
-import test_tabs { css, open_tab }
+import test_tabs { BrowserTab, css, open_tab }
 import ../rules/samples { flat_plan }
 import ./gestures { levels }
 
 with test_tabs
+
+fn open_scenario(name: Str) -> BrowserTab {
+  tab = open_tab("/")
+  tab.click("Scenarios")
+  tab.click(name)
+  tab
+}
+
+// Every period is covered, and there's only 10 MWh to spend.
+fn open_tight_heat_wave() -> BrowserTab {
+  tab = open_scenario("Heat wave")
+  for (slider, amount) in [
+    ("Stored water", 10), ("Longest turn", 150), ("Rest after a turn", 240),
+  ] {
+    tab.type(slider, "{amount}")
+  }
+
+  tab
+}
 
 test "the best hour's water takes what it promised off the total" {
   tab = open_tab("/")
@@ -90,4 +109,23 @@ test "the advice only asks for what can be done" {
   }
 
   expect text.contains("is empty") == (stored == 0 and supply < 500)
+}
+
+test "water that would make a covered day fall short isn't advised" {
+  tab = open_tight_heat_wave()
+  expect tab.texts(css("#short")) == ["0 min"]
+  expect tab.texts(css("#best-next"))
+    == ["Every hour that would spare anyone worsens the shortfall. Try drawing several hours."]
+  expect tab.is_disabled("Release it") and tab.count(css(".best")) == 0
+}
+
+test "a cold snap's best hours leave its shortfall as it was" {
+  tab = open_scenario("Cold snap")
+  expect tab.texts(css("#best-next"))
+    == ["22:00 is the best hour for more water. Adding 40 MWh spares 24,500 person-hours."]
+  tab.click("Release it")
+  expect tab.texts(css("#dark, #short, #at-risk"))
+    == ["2,066,000", "3 h", "237,260 person-hours at risk"]
+  expect tab.texts(css("#best-next"))
+    == ["21:00 is the best hour for more water. Adding 40 MWh spares 67,500 person-hours."]
 }
