@@ -69,3 +69,12 @@ pub fn best(worths: [Worth]) -> Worth? {
   found = try worths.max_by(worth => worth.spared)
   if found.spared > 0 { found } else { none }
 }
+
+// Whatever the best hour spares, neither figure under "Still short" goes up for it.
+pub proof fn advice_never_worsens_shortfall(plan: Plan) {
+  claim if best(of_next_lot(plan)) is some(lot) {
+    wetter = plan.with_release(lot.hour, plan.reservoir.releases[lot.hour] + lot.mwh)
+    (before, after) = (Toll(Timetable(plan)), Toll(Timetable(wetter)))
+    after.short_periods <= before.short_periods and after.at_risk <= before.at_risk
+  }
+}

@@ -1,6 +1,7 @@
 import json
 import test_tabs { BrowserTab, css, open_tab }
 import ../rules/samples { flat_plan }
+import ../rules/scenarios { Scenario }
 import ./gestures { levels }
 
 with test_tabs
@@ -128,4 +129,25 @@ test "a cold snap's best hours leave its shortfall as it was" {
     == ["2,066,000", "3 h", "237,260 person-hours at risk"]
   expect tab.texts(css("#best-next"))
     == ["21:00 is the best hour for more water. Adding 40 MWh spares 67,500 person-hours."]
+}
+
+// The minutes that are short and the person-hours at risk, as they're shown under "Still short".
+fn shown_shortfall(tab: BrowserTab) -> (Int, Int) {
+  figure = tab.texts(css("#at-risk"))[0].cut(' ').0
+  at_risk = if figure == "every" {
+    0
+  } else {
+    figure.replace(",", "").to_int() else panic("{figure}")
+  }
+
+  (30 * tab.count(css(".falls-short")), at_risk)
+}
+
+test "however often the advice is taken, neither figure of the shortfall goes up" {
+  tab = open_scenario(each(Scenario.all).label)
+  while tab.is_enabled("Release it") {
+    (minutes, at_risk) = shown_shortfall(tab)
+    tab.click("Release it")
+    expect shown_shortfall(tab).0 <= minutes and shown_shortfall(tab).1 <= at_risk
+  }
 }
