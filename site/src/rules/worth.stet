@@ -10,8 +10,9 @@ import ./toll { Toll }
 pub const lot_mwh = 40
 
 // Water that's released in one hour, and the person-hours that it spares. That can be negative,
-// since a block that comes back early may surge at a worse time.
-pub data Worth { hour: Hour, mwh: Int, spared: Int }
+// since a block that comes back early may surge at a worse time. If adding the water would worsen
+// the shortfall, `worsens_to` is the day's toll as it would then be.
+pub data Worth { hour: Hour, mwh: Int, spared: Int, worsens_to: Toll? = none }
 
 fn person_hours(plan: Plan) -> Int {
   spec toll = Toll(Timetable(plan))
@@ -27,6 +28,7 @@ pub fn of_released(plan: Plan) -> List<Worth> {
     worth.hour == hour
       and worth.mwh == plan.reservoir.releases[hour]
       and worth.spared == person_hours(plan.with_release(hour, 0)) - person_hours(plan)
+      and worth.worsens_to is none
   }
 
   now = person_hours(plan)
@@ -49,25 +51,50 @@ pub fn of_next_lot(plan: Plan) -> List<Worth> {
         == person_hours(plan) - person_hours(plan.with_release(hour, released + worth.mwh))
   }
 
-  now = person_hours(plan)
+  // An hour is marked exactly when its water would raise either figure of the shortfall.
+  claim every hour, worth in result {
+    before = Toll(Timetable(plan))
+    after = Toll(Timetable(plan.with_release(hour, plan.reservoir.releases[hour] + worth.mwh)))
+    if after.short_periods > before.short_periods or after.at_risk > before.at_risk {
+      worth.worsens_to == after
+    } else {
+      worth.worsens_to is none
+    }
+  }
+
+  now = Toll(Timetable(plan))
   List.filled_by(hour_count, hour => {
     released = plan.reservoir.releases[hour]
     wetter = plan.with_release(hour, released + lot_mwh)
     mwh = wetter.reservoir.releases[hour] - released
-    spared = if mwh == 0 { 0 } else { now - person_hours(wetter) }
-    Worth { hour, mwh, spared }
+    toll = if mwh == 0 { now } else { Toll(Timetable(wetter)) }
+    is_worse = toll.short_periods > now.short_periods or toll.at_risk > now.at_risk
+    Worth {
+      hour,
+      mwh,
+      spared: now.person_hours() - toll.person_hours(),
+      worsens_to: if is_worse { toll } else { none },
+    }
   })
 }
 
-// Returns the hour that spares the most, or none if no hour spares anyone.
+// Returns the hour that spares the most without worsening the shortfall, or none if no such hour
+// spares anyone. A tie goes to the first.
 pub fn best(worths: [Worth]) -> Worth? {
-  claim (result is none) == worths.all(worth => worth.spared <= 0)
+  claim (result is none) == worths.all(worth => worth.spared <= 0 or worth.worsens_to is not none)
   claim if result is some(found) {
-    worths.has(found) and worths.all(worth => worth.spared <= found.spared)
+    found.spared > 0
+      and found.worsens_to is none
+      and worths.all(worth => worth.spared <= found.spared or worth.worsens_to is not none)
+      and any at in 0..worths.size {
+        worths[at] == found
+          and worths[..at].all(worth => worth.spared < found.spared or worth.worsens_to is not none)
+      }
   }
 
-  found = try worths.max_by(worth => worth.spared)
-  if found.spared > 0 { found } else { none }
+  worths
+    .filter(worth => worth.spared > 0 and worth.worsens_to is none)
+    .max_by(worth => worth.spared)
 }
 
 // Whatever the best hour spares, neither figure under "Still short" goes up for it.

@@ -1,6 +1,8 @@
 import ./plain
+import ./reservoir { Stored }
 import ./samples { Sketch, flat_plan }
 import ./scenarios { Scenario }
+import ./standing { Terms }
 
 // At 03:00, Hillcrest goes off. At 10:00, Northgate and Orchard do.
 fn two_gaps(stored: Int) -> Plan {
@@ -53,4 +55,50 @@ test "every bar is what the plain scheduler finds" {
     expect released[hour].spared == plain_total(plan.with_release(hour, 0)) - now
     expect next_lots[hour].spared == now - plain_total(plan.with_release(hour, mwh + 40))
   }
+}
+
+fn plain_toll(plan: Plan) -> Toll {
+  slots = plain.first_day(plan)
+  (dark, at_risk) = plain.person_hours(slots)
+  Toll { dark, at_risk, short_periods: slots.count(slot => slot.short_kw > 0) }
+}
+
+// Tries more water in each hour with the plain scheduler, and keeps the first that does the most
+// good without worsening the shortfall.
+fn expect_plain_advice(plan: Plan) {
+  (now, lots) = (plain_toll(plan), of_next_lot(plan))
+  var best_hour: Int? = none, most = 0
+  for hour, mwh in plan.reservoir.releases {
+    then = plain_toll(plan.with_release(hour, mwh + 40))
+    if then.short_periods > now.short_periods or then.at_risk > now.at_risk {
+      expect lots[hour].worsens_to == then
+      continue
+    }
+
+    expect lots[hour].worsens_to is none
+    spared = now.dark + now.at_risk - then.dark - then.at_risk
+    if spared > most { (best_hour, most) = (hour, spared) }
+  }
+
+  expect best(lots).map(lot => Int(lot.hour)) == best_hour
+}
+
+test "each scenario's marks and best hour are what the plain scheduler finds" {
+  expect_plain_advice(each(Scenario.all).plan())
+}
+
+test "so are those of a scenario with other terms and another store" (
+  scenario: Scenario,
+  terms: Terms,
+  stored: Stored,
+) {
+  var plan = scenario.plan()
+  plan.terms = terms
+  plan.reservoir = plan.reservoir.resized(stored)
+  expect_plain_advice(plan)
+}
+
+test "the best of the released water may be water that has worsened the shortfall" {
+  worths = of_released(Scenario.cold_snap.plan().with_release(4, 40))
+  expect best(worths) == Worth { hour: 4, mwh: 40, spared: 63_622 }
 }

@@ -82,6 +82,9 @@ pub view Advice() {
         if advice.best_next is some(best) {
           <b>"{words.hour(best.hour)} is the best hour for more water."</b>
           " Adding {best.mwh} MWh {effect(best.spared)}."
+        } else if advice.next_lots.any(lot => lot.spared > 0) {
+          <b>"Every hour that would spare anyone worsens the shortfall."</b>
+          " Try drawing several hours."
         } else if desk.toll.person_hours() == 0 {
           <b>"Nobody loses power,"</b> " so no more water is needed."
         } else if desk.plan.reservoir.stored == 0 {

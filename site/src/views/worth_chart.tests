@@ -151,3 +151,16 @@ test "however often the advice is taken, neither figure of the shortfall goes up
     expect shown_shortfall(tab).0 <= minutes and shown_shortfall(tab).1 <= at_risk
   }
 }
+
+test "the advice spends a cold snap's water in 15 presses, and a tie goes to the earlier hour" {
+  tab = open_scenario("Cold snap")
+  for _ in 0..6 { tab.click("Release it") }
+  expect tab.texts(css("#best-next"))
+    == ["20:00 is the best hour for more water. Adding 40 MWh spares 42,000 person-hours."]
+  expect (tab.attribute(css("#worth-22"), "data-tip") else "").ends_with(
+    "Adding 40 MWh spares 42,000 person-hours."
+  )
+  for _ in 6..15 { tab.click("Release it") }
+  expect tab.texts(css("#water-left, #dark, #short, #at-risk"))
+    == ["1,550,500", "2 h", "158,592 person-hours at risk", "0 of 600 MWh left"]
+}
