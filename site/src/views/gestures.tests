@@ -1,5 +1,13 @@
-// Pointer steps for the page tests.
-import test_tabs { BrowserTab, css, open_blank_tab }
+// Steps that the page tests share.
+import json
+import test_tabs { BrowserTab, css, open_blank_tab, open_tab }
+import ../rules/plan { Plan }
+
+pub fn open_plan(plan: Plan) -> BrowserTab {
+  tab = open_tab("/")
+  tab.store(:local, "blackout-turns", json.encode(plan))
+  tab
+}
 
 pub fn open_touch_tab(browser: Str = "tab") -> BrowserTab {
   tab = open_blank_tab(browser: browser)

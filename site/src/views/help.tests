@@ -7,3 +7,12 @@ test "the help opens and closes" with test_tabs {
   if each(true, false) { tab.click("Got it") } else { tab.press("escape") }
   expect tab.count(css("dialog")) == 0
 }
+
+test "the help explains the mark on a bar" with test_tabs {
+  tab = open_tab("/")
+  tab.click("How it works")
+  expect tab.has_text(
+    css("dialog"),
+    "A “!” under a bar means that more water in that hour would worsen the shortfall",
+  )
+}

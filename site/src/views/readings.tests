@@ -1,21 +1,15 @@
 // Reads the whole timetable back from the page, in every form that it's shown in, and compares it
 // with the plain scheduler's.
-import json
-import test_tabs { BrowserTab, css, open_tab }
+import test_tabs { BrowserTab, css }
 import ../rules/clock { PeriodNumber }
 import ../rules/plain { Slot }
 import ../rules/plan { Plan }
 import ../rules/samples { Sketch, barely_short_plan, flat_plan }
 import ../rules/scenarios { Scenario }
 import ../rules/town { Block }
+import ./gestures { open_plan }
 
 with test_tabs
-
-fn open_plan(plan: Plan) -> BrowserTab {
-  tab = open_tab("/")
-  tab.store(:local, "blackout-turns", json.encode(plan))
-  tab
-}
 
 fn time(number: Int) -> Text {
   "{(number / 2).zero_pad(2)}:{if number % 2 == 0 { "00" } else { "30" }}"

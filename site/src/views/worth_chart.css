@@ -9,15 +9,17 @@
 
 .worths {
   display: flex;
-  height: 3.75rem;
+  height: 4.75rem;
 }
 
+/* The border is room for the mark, where neither the bars nor the tooltip can cover it. */
 .worths button {
   position: relative;
   flex: 1;
   min-width: 0;
   height: 100%;
   padding: 0;
+  border-bottom: 1rem solid transparent;
   border-radius: 3px;
   opacity: 1;
 }
@@ -41,6 +43,26 @@
 
 .worths .harmful { background: var(--short) }
 
+.worths .worsens {
+  position: absolute;
+  top: calc(100% + 0.15rem);
+  left: 69%;
+  width: min(0.75rem, 80%);
+  translate: -50% 0;
+}
+
+.worths .worsens, .legend .worsens::before {
+  border-radius: 2px;
+  background: var(--short);
+  color: #2b040c;
+  font-size: 0.6875rem;
+  font-weight: 800;
+  line-height: 0.75rem;
+  text-align: center;
+}
+
+.legend .worsens::before { content: "!" }
+
 .worths .best {
   outline: 1px solid #ffffff70;
   outline-offset: 1px;
@@ -52,16 +74,21 @@
   opacity: 1;
 }
 
+/* The text may wrap, and the page mustn't jump as the hour changes. */
 .reading {
   grid-column: 2 / -1;
+  min-height: 2lh;
   margin: 0.25rem 0 0;
   color: var(--muted-foreground);
   font-size: 0.75rem;
 }
 
-/* The text may wrap here, and the page mustn't jump as the hour changes. */
 @media (width < 44rem) {
-  .reading { min-height: 2lh }
+  .reading { min-height: 3lh }
+}
+
+@media (width < 24rem) {
+  .reading { min-height: 4lh }
 }
 
 .advice {

@@ -3,7 +3,7 @@ import icons { Icon }
 import ../advice
 import ../desk
 import ../moment
-import ../rules/clock { hour_count }
+import ../rules/clock { hour_count, period_minutes }
 import ../rules/worth { Worth }
 import ../words
 
@@ -18,6 +18,7 @@ pub view WorthChart() {
       <ul class="legend">
         <li class="release">"Water released"</li>
         <li class="next">"With more water"</li>
+        <li class="worsens">"Worsens shortfall"</li>
       </ul>
     </header>
     <div class="plot worths">
@@ -40,6 +41,7 @@ pub view WorthChart() {
             highest={@highest}
           />
           <Bar kind="next" spared={lot.spared} lowest={@lowest} highest={@highest}/>
+          if lot.worsens_to is not none { <b class="worsens">"!"</b> }
         </button>
       }
     </div>
@@ -71,7 +73,10 @@ fn describe(released: Worth, lot: Worth) -> Text {
   }
 
   if lot.mwh == 0 { return "{text} No more can be released." }
-  "{text} Adding {lot.mwh} MWh {effect(lot.spared)}."
+  text.add(" Adding {lot.mwh} MWh {effect(lot.spared)}.")
+  toll = lot.worsens_to else return text
+  time = words.duration(toll.short_periods * period_minutes)
+  "{text} The shortfall would worsen to {time}, with {toll.at_risk.with_commas()} person-hours at risk."
 }
 
 pub view Advice() {

@@ -1,8 +1,8 @@
-import json
-import test_tabs { BrowserTab, css, open_tab }
+import test_tabs { BrowserTab, css, open_tab, role, wait }
 import ../rules/samples { flat_plan }
 import ../rules/scenarios { Scenario }
-import ./gestures { levels }
+import ../rules/town { Block }
+import ./gestures { levels, open_plan }
 
 with test_tabs
 
@@ -23,6 +23,18 @@ fn open_tight_heat_wave() -> BrowserTab {
   }
 
   tab
+}
+
+fn tip(tab: BrowserTab, hour: Int) -> Text {
+  tab.attribute(css("#worth-{hour}"), "data-tip") else panic("the bar has no tooltip")
+}
+
+fn hours_where(is_wanted: fn(Int) -> Bool) -> List<Int> {
+  List.filled_by(hour_count, hour => Int(hour)).filter(is_wanted)
+}
+
+fn marked_hours(tab: BrowserTab) -> List<Int> {
+  hours_where(hour => tab.texts(css("#worth-{hour} .worsens")) == ["!"])
 }
 
 test "the best hour's water takes what it promised off the total" {
@@ -82,8 +94,7 @@ test "every tooltip that Tab skips can be read by going through the day with the
   expect tab.count(css("[data-tip][tabindex='-1'], [data-tip]:not(button)")) == hour_count
   tab.focus("Water at 00:00")
   for hour in 0..hour_count {
-    tip = tab.attribute(css("#worth-{hour}"), "data-tip") else panic("the bar has no tooltip")
-    expect tab.is_visible(tip)
+    expect tab.is_visible(tip(tab, hour))
     tab.press("right")
   }
 
@@ -101,8 +112,7 @@ test "the day after the last of the water, the advice is to store some" {
 test "the advice only asks for what can be done" {
   (supply, stored, released) = (each(300, 480, 500), each(0, 5, 100), each(0, 5, 100))
   plan = flat_plan(supply, stored: stored).with_release(3, released)
-  tab = open_tab("/")
-  tab.store(:local, "blackout-turns", json.encode(plan))
+  tab = open_plan(plan)
   text = tab.texts(css("#best-next, #best-released")).join(" ").lower_ascii()
   if text.contains("lower one hour") { expect plan.reservoir.released() > 0 }
   if ["draw", "press a bar", "adding"].any(word => text.contains(word)) {
@@ -118,6 +128,9 @@ test "water that would make a covered day fall short isn't advised" {
   expect tab.texts(css("#best-next"))
     == ["Every hour that would spare anyone worsens the shortfall. Try drawing several hours."]
   expect tab.is_disabled("Release it") and tab.count(css(".best")) == 0
+  sparing =
+    hours_where(hour => tip(tab, hour).contains("spares") and not tip(tab, hour).contains("nobody"))
+  expect sparing == [11, 14] and sparing.all(hour => marked_hours(tab).has(hour))
 }
 
 test "a cold snap's best hours leave its shortfall as it was" {
@@ -157,10 +170,97 @@ test "the advice spends a cold snap's water in 15 presses, and a tie goes to the
   for _ in 0..6 { tab.click("Release it") }
   expect tab.texts(css("#best-next"))
     == ["20:00 is the best hour for more water. Adding 40 MWh spares 42,000 person-hours."]
-  expect (tab.attribute(css("#worth-22"), "data-tip") else "").ends_with(
-    "Adding 40 MWh spares 42,000 person-hours."
-  )
+  expect tip(tab, 22).ends_with("Adding 40 MWh spares 42,000 person-hours.")
   for _ in 6..15 { tab.click("Release it") }
   expect tab.texts(css("#water-left, #dark, #short, #at-risk"))
     == ["1,550,500", "2 h", "158,592 person-hours at risk", "0 of 600 MWh left"]
+}
+
+test "a cold snap's marked hours say what the shortfall would be, and can still be pressed" {
+  tab = open_scenario("Cold snap")
+  expect marked_hours(tab) == [4, 8, 9, 10, 11, 15, 16, 17, 18]
+  expect hours_where(hour => tip(tab, hour).contains("worsen")) == marked_hours(tab)
+  expect tab.texts(css(".legend .worsens")) == ["Worsens shortfall"]
+  for (hour, line) in [
+    (
+      4,
+      "04:00. Adding 40 MWh spares 63,622 person-hours. The shortfall would worsen to 3 h, with 247,638 person-hours at risk.",
+    ),
+    (
+      11,
+      "11:00. Adding 40 MWh costs 12,282 person-hours. The shortfall would worsen to 3 h, with 255,542 person-hours at risk.",
+    ),
+    (5, "05:00. Adding 40 MWh spares 24,242 person-hours."),
+  ] {
+    tab.focus("Water at {words.hour(hour)}")
+    expect tab.texts(css(".reading")) == [line] and tip(tab, hour) == line
+  }
+
+  tab.click("Release more at 04:00")
+  expect levels(tab, "release", [4]) == [40]
+  expect tab.texts(css("#short, #at-risk")) == ["3 h", "247,638 person-hours at risk"]
+}
+
+test "an hour that lengthens the shortfall is marked, even if it leaves fewer at risk" {
+  tab = open_scenario("Heat wave")
+  expect tab.texts(css("#short, #at-risk")) == ["1 h", "44,421 person-hours at risk"]
+  expect marked_hours(tab) == [16]
+  expect tip(tab, 16)
+    == "16:00. Adding 40 MWh spares 79,158 person-hours. The shortfall would worsen to 1 h 30 min, with 42,263 person-hours at risk."
+  expect tab.texts(css("#best-next"))
+    == ["21:00 is the best hour for more water. Adding 40 MWh spares 63,000 person-hours."]
+}
+
+test "the opening day has one marked hour, and a drought has none" {
+  expect marked_hours(open_tab("/")) == [15]
+  tab = open_scenario("Drought")
+  expect marked_hours(tab) == []
+  expect tab.texts(css("#best-next"))
+    == ["00:00 is the best hour for more water. Adding 40 MWh spares 221,000 person-hours."]
+}
+
+test "a mark is as large for a low bar as for a high one, and nothing covers it" {
+  tab = open_scenario("Cold snap")
+  tab.resize(each(1366, 360), 768)
+  for hour in marked_hours(tab) {
+    mark = tab.bounding_box(css("#worth-{hour} .worsens"))
+    bar = tab.bounding_box(css("#worth-{hour} .next"))
+    expect mark.width >= 9.0 and mark.height >= 12.0
+    expect (mark.x + mark.width / 2.0 - bar.x - bar.width / 2.0).abs() < 0.5
+    tab.hover(css("#worth-{hour}"))
+    wait(1s)
+    expect not mark.overlaps(bar) and not mark.overlaps(tab.bounding_box(role(:tooltip)))
+  }
+}
+
+// With water in every hour, each marked hour's line has all of its sentences.
+test "the longer line of a marked hour doesn't push the advice down" {
+  var plan = Scenario.cold_snap.plan()
+  for hour in 0..hour_count { plan = plan.with_release(hour, 20) }
+  tab = open_plan(plan)
+  tab.resize(each(1366, 1088, 704, 390, 320), 768)
+  height = tab.bounding_box(css(".reading")).height
+  expect marked_hours(tab).size > 0
+  for hour in marked_hours(tab) + [0] {
+    tab.focus("Water at {words.hour(hour)}")
+    expect (tab.bounding_box(css(".reading")).height - height).abs() < 0.5
+  }
+}
+
+// Only Hillcrest can go off. Water at 03:00 saves it an hour, which is 27,000 person-hours, but
+// then it's resting at 06:00 and not at 05:00. That leaves 28 MW short in place of 1, and each
+// megawatt is 1,000 people.
+test "a bar with no height is marked too" {
+  var plan = flat_plan(480, stored: 40)
+  plan.demand.fill(480)
+  (plan.supply[3], plan.supply[5], plan.supply[6]) = (479, 479, 452)
+  plan.terms.rest = 120
+  plan.is_protected.fill(true)
+  plan.is_protected[Int(Block.hillcrest)] = false
+  tab = open_plan(plan)
+  expect marked_hours(tab) == [3]
+  expect tip(tab, 3)
+    == "03:00. Adding 40 MWh spares nobody. The shortfall would worsen to 1 h, with 28,000 person-hours at risk."
+  expect tab.bounding_box(css("#worth-3 .next")).height <= 1.0
+  expect tab.bounding_box(css("#worth-3 .worsens")).height >= 12.0
 }
