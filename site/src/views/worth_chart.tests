@@ -1,4 +1,5 @@
 import test_tabs { BrowserTab, css, open_tab, role, wait }
+import ../rules/plan { Plan }
 import ../rules/samples { flat_plan }
 import ../rules/scenarios { Scenario }
 import ../rules/town { Block }
@@ -247,20 +248,36 @@ test "the longer line of a marked hour doesn't push the advice down" {
   }
 }
 
-// Only Hillcrest can go off. Water at 03:00 saves it an hour, which is 27,000 person-hours, but
-// then it's resting at 06:00 and not at 05:00. That leaves 28 MW short in place of 1, and each
-// megawatt is 1,000 people.
-test "a bar with no height is marked too" {
+// Only Hillcrest can go off, and it rests for two hours. These are the megawatts that are missing
+// in some hours, and each that's left short puts 1,000 people at risk.
+fn lonely_plan(gaps: [(Int, Int)]) -> Plan {
   var plan = flat_plan(480, stored: 40)
   plan.demand.fill(480)
-  (plan.supply[3], plan.supply[5], plan.supply[6]) = (479, 479, 452)
+  for (hour, mw) in gaps { plan.supply[hour] -= mw }
   plan.terms.rest = 120
   plan.is_protected.fill(true)
   plan.is_protected[Int(Block.hillcrest)] = false
-  tab = open_plan(plan)
+  plan
+}
+
+// Water at 03:00 saves Hillcrest an hour, which is 27,000 person-hours. But then it's resting at
+// 06:00 and not at 05:00, which puts just as many more at risk.
+test "a bar with no height is marked too" {
+  tab = open_plan(lonely_plan([(3, 1), (5, 1), (6, 28)]))
   expect marked_hours(tab) == [3]
   expect tip(tab, 3)
     == "03:00. Adding 40 MWh spares nobody. The shortfall would worsen to 1 h, with 28,000 person-hours at risk."
   expect tab.bounding_box(css("#worth-3 .next")).height <= 1.0
   expect tab.bounding_box(css("#worth-3 .worsens")).height >= 12.0
+}
+
+// A press needn't take the focus from a field, so the field may not have entered its level yet.
+test "a level that's still being typed counts before the advice is taken" {
+  tab = open_plan(lonely_plan([(16, 1), (18, 1)]))
+  expect tab.texts(css("#best-next b, #at-risk"))
+    == ["1,000 person-hours at risk", "16:00 is the best hour for more water."]
+  tab.type("Supply in this hour", "452")
+  tab.fire_event("Release it", "click")
+  expect tab.texts(css("#at-risk")) == ["1,000 person-hours at risk"]
+  expect levels(tab, "supply", [19]) == [452] and levels(tab, "release", [16, 19]) == [0, 40]
 }
