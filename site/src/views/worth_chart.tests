@@ -281,3 +281,13 @@ test "a level that's still being typed counts before the advice is taken" {
   expect tab.texts(css("#at-risk")) == ["1,000 person-hours at risk"]
   expect levels(tab, "supply", [19]) == [452] and levels(tab, "release", [16, 19]) == [0, 40]
 }
+
+test "whatever is being typed, taking the advice does what it would after Enter" {
+  (field, mw) = (each("Demand", "Supply", "Water"), each(40, 452, 800))
+  tabs = [open_tab("/", browser: "entered"), open_tab("/", browser: "typing")]
+  for tab in tabs { tab.type("{field} in this hour", "{mw}") }
+  tabs[0].press("enter")
+  if tabs[0].is_enabled("Release it") { tabs[0].click("Release it") }
+  tabs[1].fire_event("Release it", "click")
+  expect tabs[1].stored(:local, "blackout-turns") == tabs[0].stored(:local, "blackout-turns")
+}
