@@ -1,5 +1,6 @@
 // What each hour's water is worth in the plan that's showing.
 import ./desk
+import ./entry
 import ./moment
 import ./rules/worth { Worth }
 
@@ -11,4 +12,10 @@ pub live best_next = worth.best(@next_lots)
 pub fn release(lot: Worth) {
   desk.set_level(:release, lot.hour, desk.plan.reservoir.releases[lot.hour] + lot.mwh)
   moment.go_to_hour(lot.hour)
+}
+
+// A level that's still being typed may change which hours are safe, so it's entered first.
+pub fn release_best() {
+  entry.enter()
+  if @best_next is some(best) { release(best) }
 }

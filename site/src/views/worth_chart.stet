@@ -116,7 +116,7 @@ pub view Advice() {
       <button
         class="primary small"
         disabled={advice.best_next is none or desk.is_searching}
-        on.click={if advice.best_next is some(best) { advice.release(best) }}
+        on.click={advice.release_best()}
       >
         "Release it"
       </button>
