@@ -74,7 +74,7 @@ button:hover :global(svg), .protected button, .protected button :global(svg) { c
 
 /* A screen reader still gets the times of a turn that's too narrow to show them. */
 @container (width < 3.75rem) {
-  .turn span { opacity: 0 }
+  .turn span { height: 1px }
 }
 
 .surges::after {

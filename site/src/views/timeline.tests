@@ -89,3 +89,21 @@ test "turns of different lengths are drawn as long as they are" {
   expect tab.texts(css("#row-orchard .turn")) == ["09:00–10:30", "19:00–21:00"]
   expect drawn_periods(tab, "#row-orchard .turn") == [(18, 21), (38, 42)]
 }
+
+// The times that can be read on some turns, which are those whose text has a whole line to itself.
+fn readable_times(tab: BrowserTab, turns: Str) -> List<Text> {
+  (times, boxes) = (tab.texts(css("{turns} span")), tab.bounding_boxes(css("{turns} span")))
+  var readable = List<Text>()
+  for index, box in boxes {
+    if box.height >= 18.0 { readable.push(times[index]) }
+  }
+
+  readable
+}
+
+test "Hillcrest's turns can be read on a laptop's screen" {
+  tab = open_tab("/")
+  tab.resize(1366, 768)
+  expect readable_times(tab, "#row-hillcrest .turn") == ["07:00–09:00", "19:00–21:00"]
+  expect not tab.overflows_horizontally(css("#row-hillcrest .turn span"))
+}
