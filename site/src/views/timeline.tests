@@ -107,3 +107,39 @@ test "Hillcrest's turns can be read on a laptop's screen" {
   expect readable_times(tab, "#row-hillcrest .turn") == ["07:00–09:00", "19:00–21:00"]
   expect not tab.overflows_horizontally(css("#row-hillcrest .turn span"))
 }
+
+// A scroll bar may take 17 pixels of the screen's 1366.
+test "on a laptop, every turn of two hours or more shows all of its times" {
+  set_time_limit(120s)
+  tab = open_tab("/")
+  tab.resize(each(1366, 1349), 768)
+  tab.click("Scenarios")
+  tab.click("Drought")
+  for minutes in 120..=240 by 30 {
+    tab.type("Longest turn", "{minutes}")
+    times = tab.texts(css(".turn"))
+    var long = List<Text>()
+    for index, (from, to) in drawn_periods(tab, ".turn") {
+      if to - from >= 4 { long.push(times[index]) }
+    }
+
+    expect long.size > 0 and readable_times(tab, ".turn") == long
+    for span in Set.of(long) {
+      expect not tab.overflows_horizontally(css(".turn span", text: span))
+    }
+  }
+}
+
+test "on any screen, the times that a turn shows aren't cut off" {
+  set_time_limit(120s)
+  tab = open_tab("/")
+  tab.click("Scenarios")
+  tab.click("Drought")
+  tab.type("Longest turn", "240")
+  for width in 700..=1920 by 61 {
+    tab.resize(width, 768)
+    for times in Set.of(readable_times(tab, ".turn")) {
+      expect not tab.overflows_horizontally(css(".turn span", text: times))
+    }
+  }
+}
