@@ -60,20 +60,21 @@ button:hover :global(svg), .protected button, .protected button :global(svg) { c
   border-radius: 3px;
   background: var(--off);
   color: #120c33;
-  font-size: 0.625rem;
   font-weight: 600;
   line-height: 1.125rem;
   text-align: center;
   white-space: nowrap;
 }
 
+/* The times shrink a little to fit, since two hours is under 60 pixels on a laptop. */
 .turn span {
   display: block;
   overflow: hidden;
+  font-size: min(0.625rem, 16cqw);
 }
 
 /* A screen reader still gets the times of a turn that's too narrow to show them. */
-@container (width < 3.75rem) {
+@container (width < 3.5rem) {
   .turn span { height: 1px }
 }
 

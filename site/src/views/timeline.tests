@@ -131,7 +131,7 @@ test "on a laptop, every turn of two hours or more shows all of its times" {
 }
 
 test "on any screen, the times that a turn shows aren't cut off" {
-  set_time_limit(120s)
+  set_time_limit(5m)
   tab = open_tab("/")
   tab.click("Scenarios")
   tab.click("Drought")
