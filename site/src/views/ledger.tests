@@ -1,4 +1,4 @@
-import test_tabs { BrowserTab, css, open_tab }
+import test_tabs { BrowserTab, css, open_tab, wait }
 import ./gestures { levels, open_touch_tab }
 
 with test_tabs
@@ -128,4 +128,19 @@ test "whatever changes the hour, a typed level is saved for its own hour and no 
   expect tab.value("Supply in this hour") == "480"
   tab.reload()
   expect levels(tab, "supply", hours) == expected
+}
+
+fn covers_a_field(tab: BrowserTab) -> Bool {
+  fields = tab.bounding_boxes(css(".ledger input"))
+  expect fields.size == 3
+  tab.bounding_boxes(css(".toast")).any(notice => fields.any(field => notice.overlaps(field)))
+}
+
+test "the notice about a mistyped level leaves the fields clear on a laptop" {
+  tab = open_tab("/")
+  tab.resize(1366, 768)
+  enter(tab, "Demand in this hour", "712.5")
+  wait(1s)
+  expect tab.is_visible("That isn't a whole number, so it's still 710 MW.")
+  expect not covers_a_field(tab)
 }
