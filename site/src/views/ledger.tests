@@ -144,3 +144,23 @@ test "the notice about a mistyped level leaves the fields clear on a laptop" {
   expect tab.is_visible("That isn't a whole number, so it's still 710 MW.")
   expect not covers_a_field(tab)
 }
+
+// Notices stay put while the page scrolls, so they have to keep out of the fields' whole column.
+test "on any screen, notices are never above or below a field, and are all in view" {
+  (width, height) = each((1920, 1080), (1366, 768), (1088, 600), (800, 600), (390, 800), (320, 568))
+  tab = open_tab("/")
+  tab.resize(width, height)
+  enter(tab, "Demand in this hour", "9000")
+  enter(tab, "Supply in this hour", "lots")
+  tab.press_in("Next day", "enter")
+  wait(1s)
+  (notices, fields) = (tab.bounding_boxes(css(".toast")), tab.bounding_boxes(css(".ledger input")))
+  expect notices.size == 3 and not tab.overflows_horizontally(css(".toast"))
+  for notice in notices {
+    expect fields.all(
+      field => notice.x + notice.width <= field.x or field.x + field.width <= notice.x
+    )
+    expect notice.x >= 0.0 and notice.x + notice.width <= F64(width)
+    expect notice.y >= 0.0 and notice.y + notice.height <= F64(height)
+  }
+}
