@@ -129,6 +129,13 @@ h2 small {
 
 .legend :is(.demand, .supply)::before { height: 3px }
 
+/* The sum's fields are at the right in every layout, so notices stay to the left of them. */
+.toasts {
+  --toasts-inset: auto auto 1rem 1rem;
+
+  max-width: calc(100% - 8rem);
+}
+
 @media (width < 68rem) {
   main { grid-template: "totals" "board" "side" / minmax(0, 1fr) }
 }
