@@ -41,10 +41,10 @@ pub view Help(on.close) {
       "Each bar comes from scheduling the whole day again, without that hour's water or with up to {lot_mwh} MWh more. Blocks are whole and every turn reshuffles the queue, so the bars are uneven. A red one means that the water makes the day worse."
     </p>
     <p>
-      "A “!” under a bar means that more water in that hour would worsen the shortfall: the day would be short for longer, or more person-hours would be at risk. Such an hour is never named as the best, whatever it spares, but you can still press its bar."
+      "One person without power for an hour is a person-hour. If a tenth of the load is short, a tenth of those still connected count as at risk, and the bars count them too."
     </p>
     <p>
-      "One person without power for an hour is a person-hour. If a tenth of the load is short, a tenth of those still connected count as at risk, and the bars count them too."
+      "A “!” under a bar means that more water in that hour would worsen the shortfall: the day would be short for longer, or more person-hours would be at risk. Such an hour is never named as the best, whatever it spares, but you can still press its bar."
     </p>
     <shortcuts.Sheet commands={commands.all}/>
     <footer><button class="primary" on.click={on.close()}>"Got it"</button></footer>
