@@ -4,17 +4,11 @@ When there isn't enough electricity, somebody has to go without. On this page yo
 
 It's written in Stet, and runs in the browser with no server. Stet's pages are experimental, and this one has only been tried in Chromium.
 
-## Questions for the owner
-
-- **Should the best hour be allowed to add shortfalls?** It's the hour that spares the most person-hours, and one at risk counts the same as one in the dark. So in the cold snap, pressing "Release it" twice takes the time that's short from 3 hours to 4. "Spend it for me" puts those at risk first, and the bars could too.
-- **Should a rest give way to a shortfall?** It never does, so the opening day is short at 19:00 while six resting blocks have power. Cutting one of them would cover it.
-- **Should a turn that has begun give way to a block with fewer minutes?** It doesn't: the fewest minutes decide who starts a turn. Choosing afresh each half hour would mean more switching, and more surges.
-
 ## Using it
 
 - **Drag a dot** on a curve, or sweep sideways to redraw several hours. Shift moves the whole curve, as far as the store allows for the water. With the keys, Tab to a curve and use the arrows.
-- **Draw on the water chart** to release the reservoir. The bars under it show what each hour's water spares, and what 40 MWh more would, and the hour that's picked has its figures written out. "Release it" takes the best hour, and "Spend it for me" searches for a better curve.
-- **Press a block's name** in the timetable to protect it. The sliders set the store, the surge, the longest turn and the rest after one. The store's slider moves in tens, so it rests at the nearest ten to what's carried over.
+- **Draw on the water chart** to release the reservoir. The bars under it show what each hour's water spares, and what 40 MWh more would, and the hour that's picked has its figures written out. A "!" marks an hour where more water would worsen the shortfall, and its bar can still be pressed. "Release it" takes the best of the unmarked hours, and "Spend it for me" searches for a better curve.
+- **Press a block's name** in the timetable to protect it. The sliders set the store, the surge, the longest turn and the rest after one.
 - **Pick a time, or play the day,** to see the town's lights and the sum for that half hour.
 - **"Next day"** carries over each block's minutes and the water that's left. The timetable can be read as a list, or downloaded as CSV.
 
@@ -47,14 +41,18 @@ These are **proved** of changes to the plan, and of the advice:
 - If the store is made too small for the releases, each shrinks in proportion, rounded down to a whole megawatt. Otherwise they stay as they were.
 - Setting a level or dragging a curve changes nothing but that curve. A curve that's moved whole keeps its shape, except where it meets a limit.
 - "Spend it for me" changes only the releases. It never raises the person-hours at risk, and raises those in the dark only to lower those at risk.
-- Each bar is the change in the day's person-hours when that hour's water is taken away, or more is added. The hour that's named as best has the highest of the bars that it's chosen from.
+- Each bar is the change in the day's person-hours when that hour's water is taken away, or more is added.
+- An hour is marked exactly when more water there would worsen the shortfall, and comes with the day's figures as they'd then be.
+- The best hour for more water is the unmarked one that spares the most, and the earliest in a tie. There's none only when no unmarked hour spares anyone. Of the water that's already released, the best hour is the one that spares the most.
+- Releasing the best hour's water never lengthens the time that's short, and never raises the person-hours at risk. That "Release it" releases just that water is only tested.
 
 The proofs stop at the files in rules/, and say nothing of a call that panics.
 
 These are **only tested**:
 
 - The sum that explains each period, and that it adds up as it's shown. The timetable and its person-hours are also compared with a slow, plain scheduler on generated plans, and the timetable for three days on end.
-- Everything that's shown, including the marks on short periods. Each turn and shortfall is read back from the timeline, the list and the CSV, and compared with that scheduler. Chromium checks a few days' layout, and no test looks at the colors.
+- Everything that's shown, including the marks on short periods and on the bars. Each turn and shortfall is read back from the timeline, the list and the CSV, and compared with that scheduler. Chromium checks a few days' layout, and no test looks at the colors.
+- That a turn of two hours or more shows its times on a screen of 1366 by 768, and that notices leave the sum's three fields clear on screens from 320 to 1920 pixels wide.
 - That each control changes the right part of the plan, where a drag puts a curve, Undo, saving, two fingers, and two tabs at once.
 - That "Spend it for me" finds a better curve. It may miss the best of all.
 
@@ -62,11 +60,15 @@ A saved plan is **checked each time it's read**. If it overdraws its reservoir, 
 
 ## What the brief left open
 
-- **Eligible** means neither protected nor resting. A turn that has begun goes on while it's needed, up to the longest turn, and then the block rests. So a period can be marked short while resting blocks have power.
+- **Eligible** means neither protected nor resting. A turn goes on while it's needed, up to the longest turn, and then the block rests.
+- **A rest doesn't give way to a shortfall.** So a period can be marked short while resting blocks have power.
+- **A turn that has begun doesn't give way** to a block with fewer minutes. The fewest minutes decide who starts a turn.
 - **Terms that change on a later day** apply from that day's midnight, even to a turn or a rest that began before it.
 - **The surge** is a percentage of the block's load, for its first half hour back.
 - **Sparing people** is measured in person-hours over the whole day, by scheduling the day again. So the bars are uneven, and one can be negative.
 - **A shortfall** counts its share of the people who are still connected as at risk. The bars include them, so falling short isn't free, though it can still count for less than switching a whole block off.
+- **More water worsens the shortfall** if it would raise either figure under "Still short": the time, or the person-hours at risk. Such water is never advised, whatever it spares. If no other hour would spare anyone, the advice says so and "Release it" is disabled.
+- **The store's slider** moves in tens, so it rests at the nearest ten to what's carried over.
 - **The curves** hold one level for each hour, and each block takes a fixed share of the demand. It's a model to learn from, and not one to run a grid by.
 
 ## The code
