@@ -220,9 +220,10 @@ test "the opening day has one marked hour, and a drought has none" {
     == ["00:00 is the best hour for more water. Adding 40 MWh spares 221,000 person-hours."]
 }
 
+// The window is tall enough to show the bars, since scrolling to one would hide its tooltip.
 test "a mark is as large for a low bar as for a high one, and nothing covers it" {
   tab = open_scenario("Cold snap")
-  tab.resize(each(1366, 360), 768)
+  tab.resize(each(1366, 360), 1200)
   for hour in marked_hours(tab) {
     mark = tab.bounding_box(css("#worth-{hour} .worsens"))
     bar = tab.bounding_box(css("#worth-{hour} .next"))
