@@ -19,6 +19,16 @@ The plan is kept in the browser, and the last 1,000 changes can be undone until 
     stet prove          # proves the claims
     stet release        # writes the site to site/dist
 
+## Locking the hours that have passed
+
+- **"Lock before 14:00"** follows the hour that's picked. It locks every earlier hour, and takes the timetable as it stands to be what the town was told. You can lock again at the same hour or a later one. "Unlock" forgets both, and schedules the whole day under the present terms and protection.
+- **A locked hour doesn't change.** It keeps its demand, supply and water, and the terms and protection that it had. So it keeps who's off, its surge and its shortfall.
+- **New terms and protection apply from the lock.** Minutes, turns, rests and the surge carry across it as they do across midnight. A block that's protected later keeps its earlier outages.
+- **The store** stops at the water in locked hours. If the open hours' releases no longer fit, they alone shrink.
+- **The advice and the search** consider only open hours. The totals and the CSV cover the whole day.
+- **"Changes"** lists each block whose times differ from what was told, with just the half hours that differ.
+- **The lock is part of the plan,** so it's saved and can be undone. A scenario and the next day start unlocked.
+
 ## The rules
 
 These are **proved** for every plan, and every half hour of its timetable:
