@@ -38,9 +38,9 @@ fn surge_kw(usual: Size, surge: Percent) -> Size {
 }
 
 // What a block takes if it has power. It surges if it was off in the period before.
-fn draw_kw(plan: Plan, number: PeriodNumber, block: Block, was_off: Bool) -> Size {
-  usual = usual_kw(block, plan.demand[hour_of(number)])
-  if was_off { usual + surge_kw(usual, plan.terms.surge) } else { usual }
+fn draw_kw(block: Block, demand: Megawatts, surge: Percent, was_off: Bool) -> Size {
+  usual = usual_kw(block, demand)
+  if was_off { usual + surge_kw(usual, surge) } else { usual }
 }
 
 pub fn available_kw(plan: Plan, number: PeriodNumber) -> Int {
@@ -50,10 +50,11 @@ pub fn available_kw(plan: Plan, number: PeriodNumber) -> Int {
 fn contenders(plan: Plan, number: PeriodNumber, before: [Standing]) -> List<Contender> {
   require before.size == block_count
 
+  (demand, policy) = (plan.demand[hour_of(number)], plan.policy_at(hour_of(number)))
   List.filled_by(block_count, block => Contender {
-    status: before[block].status(plan.terms, plan.is_protected[block]),
+    status: before[block].status(policy.terms, policy.is_protected[block]),
     minutes_off: before[block].minutes_off,
-    draw_kw: draw_kw(plan, number, Block.all[block], before[block].is_off),
+    draw_kw: draw_kw(Block.all[block], demand, policy.terms.surge, before[block].is_off),
   })
 }
 
@@ -89,7 +90,7 @@ pub fn Period.new(plan: Plan, number: PeriodNumber, take before: List<Standing>)
   require before.size == block_count
   claim result.number == number and result.before == before
   claim promises.spares_protected(plan, result)
-  claim promises.keeps_terms(plan, result)
+  claim promises.keeps_terms(promises.terms_in(plan, number), result)
   claim promises.is_fair(plan, result)
   claim promises.follows_queue(plan, result)
   claim promises.counts_every_draw(plan, result)

@@ -23,10 +23,21 @@ pub fn Scheduler.new(plan: Plan) -> Scheduler {
 pub fn Scheduler.add_day(edit self, plan: Plan) -> List<Slot> {
   var slots = List<Slot>()
   for hour in 0..24 {
-    for _ in 0..2 { slots.push(@add_slot(plan, hour)) }
+    var then = copy plan
+    if plan.lock is some(lock) and lock.kept.get(hour) is some(kept) {
+      (then.terms, then.is_protected) = (kept.terms, kept.is_protected)
+    }
+
+    slots.append(@add_hour(then, hour))
   }
 
   slots
+}
+
+// This ignores any lock too.
+pub fn Scheduler.add_hour(edit self, plan: Plan, hour: Int) -> List<Slot> {
+  first = @add_slot(plan, hour)
+  [first, @add_slot(plan, hour)]
 }
 
 pub fn first_day(plan: Plan) -> List<Slot> {

@@ -1,6 +1,6 @@
 // Everything that the scheduler chooses. The timetable is worked out from this alone.
 import json { Json }
-import ./clock { Hour, hour_count }
+import ./clock { Hour, hour_count, period_count }
 import ./reservoir { Reservoir }
 import ./standing { Standing, Terms }
 import ./town { block_count }
@@ -9,8 +9,20 @@ pub const max_mw = 800
 
 pub type Megawatts = Int where 0 <= it <= max_mw
 
+// The terms and the protection that an hour is scheduled under.
+pub data Policy { terms: Terms, is_protected: [Bool; block_count] }
+pub Policy is Json
+
+// `kept` has the policy of each locked hour, from midnight on. `told` has a row for each block,
+// with the periods in which the town was told that it would be off.
+pub data Lock { kept: List<Policy>, told: [[Bool; period_count]; block_count] }
+  where kept.size < hour_count
+
+pub Lock is Json
+
 // `is_protected` and `opening` are in the order of `Block.all`. `opening` is how the blocks stand
-// at midnight, so it has the minutes from earlier days.
+// at midnight, so it has the minutes from earlier days. `terms` and `is_protected` are those of the
+// open hours.
 pub data Plan {
   demand: [Megawatts; hour_count],
   supply: [Megawatts; hour_count],
@@ -19,9 +31,22 @@ pub data Plan {
   day: Size = 1,
   is_protected: [Bool; block_count] = [false; block_count],
   opening: [Standing; block_count] = [Standing {}; block_count],
+  lock: Lock? = none,
 }
 
 pub Plan is Json
+
+// The hours before this one are locked.
+pub fn Plan.first_open_hour(self) -> Hour {
+  if @lock is some(lock) { lock.kept.size } else { 0 }
+}
+
+pub fn Plan.is_locked(self, hour: Hour) -> Bool { hour < @first_open_hour() }
+
+pub fn Plan.policy_at(self, hour: Hour) -> Policy {
+  if @lock is some(lock) and hour < lock.kept.size { return lock.kept[hour] }
+  Policy { terms: @terms, is_protected: @is_protected }
+}
 
 // This is half of what a Size holds. Only a plan that's edited by hand can have counts so high.
 const max_saved_count = 1 << 55

@@ -2,30 +2,46 @@
 // the scheduler's own helpers, so that one slip can't change both.
 import ./period { Period }
 import ./plan { Plan }
-import ./standing { Standing }
+import ./standing { Standing, Terms }
 import ./town { Block, block_count }
 
-pub spec fn spares_protected(plan: Plan, period: Period) -> Bool {
-  every block in 0..block_count { not (plan.is_protected[block] and period.is_off[block]) }
+// A locked period has the terms that its hour kept, and any later one has the plan's.
+pub spec fn terms_in(plan: Plan, number: Int) -> Terms {
+  if plan.lock is some(lock) and 0 <= number < 2 * lock.kept.size {
+    return lock.kept[number / 2].terms
+  }
+
+  plan.terms
 }
 
-// A block can't go off if its turn is over, or its rest isn't.
-spec fn terms_allow(plan: Plan, standing: Standing) -> Bool {
-  if standing.is_off {
-    standing.streak + 30 <= plan.terms.turn
-  } else {
-    standing.streak >= plan.terms.rest
+pub spec fn is_protected_in(plan: Plan, number: Int, block: Int) -> Bool {
+  if plan.lock is some(lock) and 0 <= number < 2 * lock.kept.size {
+    return lock.kept[number / 2].is_protected[block]
+  }
+
+  plan.is_protected[block]
+}
+
+pub spec fn spares_protected(plan: Plan, period: Period) -> Bool {
+  every block in 0..block_count {
+    not (is_protected_in(plan, period.number, block) and period.is_off[block])
   }
 }
 
+// A block can't go off if its turn is over, or its rest isn't.
+spec fn terms_allow(terms: Terms, standing: Standing) -> Bool {
+  if standing.is_off { standing.streak + 30 <= terms.turn } else { standing.streak >= terms.rest }
+}
+
 spec fn is_eligible(plan: Plan, period: Period, block: Int) -> Bool {
-  not plan.is_protected[block] and terms_allow(plan, period.before[block])
+  not is_protected_in(plan, period.number, block)
+    and terms_allow(terms_in(plan, period.number), period.before[block])
 }
 
 // By the scheduler's count, no turn runs over, and no rest is cut short.
-pub spec fn keeps_terms(plan: Plan, period: Period) -> Bool {
+pub spec fn keeps_terms(terms: Terms, period: Period) -> Bool {
   every block in 0..block_count {
-    if period.is_off[block] { terms_allow(plan, period.before[block]) }
+    if period.is_off[block] { terms_allow(terms, period.before[block]) }
   }
 }
 
@@ -41,7 +57,7 @@ pub spec fn was_off(plan: Plan, periods: [Period], block: Int, number: Int) -> B
 pub spec fn ends_turns_on_time(plan: Plan, periods: [Period]) -> Bool {
   every block in 0..block_count {
     every number in 0..periods.size {
-      turn_is_over = every earlier in number - plan.terms.turn / 30..number {
+      turn_is_over = every earlier in number - terms_in(plan, number).turn / 30..number {
         was_off(plan, periods, block, earlier)
       }
 
@@ -55,7 +71,7 @@ pub spec fn gives_whole_rests(plan: Plan, periods: [Period]) -> Bool {
   every block in 0..block_count {
     every number in 0..periods.size {
       if periods[number].is_off[block] and not was_off(plan, periods, block, number - 1) {
-        every earlier in number - plan.terms.rest / 30..number {
+        every earlier in number - terms_in(plan, number).rest / 30..number {
           not was_off(plan, periods, block, earlier)
         }
       }
@@ -121,17 +137,20 @@ pub spec fn is_waiting(plan: Plan, period: Period, block: Int) -> Bool {
   is_eligible(plan, period, block) and not period.is_off[block]
 }
 
-// Whether a block has power, and the terms would let it go off in the period after this one.
+// Whether a block has power, and this period's terms would let it go off in the one after.
 pub spec fn can_go_off_next(plan: Plan, period: Period, block: Int) -> Bool {
   before = period.before[block]
   rested = if before.is_off { 30 } else { before.streak + 30 }
-  not plan.is_protected[block] and not period.is_off[block] and rested >= plan.terms.rest
+  not is_protected_in(plan, period.number, block)
+    and not period.is_off[block]
+    and rested >= terms_in(plan, period.number).rest
 }
 
 // A block with power takes its share of the demand, and the surge too if it has just come back.
 spec fn wanted_kw(plan: Plan, period: Period, block: Int) -> Int {
   usual = plan.demand[period.number / 2] * 10 * Block.all[block].share
-  usual + if period.before[block].is_off { (usual * plan.terms.surge + 99) / 100 } else { 0 }
+  surge = terms_in(plan, period.number).surge
+  usual + if period.before[block].is_off { (usual * surge + 99) / 100 } else { 0 }
 }
 
 pub spec fn counts_every_draw(plan: Plan, period: Period) -> Bool {

@@ -1,5 +1,6 @@
 // Plans for the tests of several modules.
-import ./clock { hour_count }
+import ./clock { Hour, hour_count }
+import ./lock
 import ./plain { Slot }
 import ./plan { Megawatts, Plan }
 import ./reservoir { Reservoir, Stored }
@@ -56,6 +57,34 @@ pub fn Sketch.plan(self) -> Plan {
     }
   }
 
+  plan
+}
+
+// A lock, and the terms and the protection that are changed after it.
+pub data Replan { hour: Hour, terms: Terms, toggled: List<Block> }
+pub type Replans = List<Replan> where it.size <= 4
+
+pub fn Replan.applied_to(self, plan: Plan) -> Plan {
+  var next = Plan { ..lock.before(plan, @hour), terms: @terms }
+  for block in @toggled {
+    next.is_protected[Int(block)] = not next.is_protected[Int(block)]
+  }
+
+  next
+}
+
+// A plan that has been locked at least once.
+pub data LockedSketch { sketch: Sketch, first: Replan, others: Replans }
+
+pub fn LockedSketch.replans(self) -> List<Replan> {
+  var replans = copy @others
+  replans.push(@first)
+  replans.sorted_by(replan => replan.hour)
+}
+
+pub fn LockedSketch.plan(self) -> Plan {
+  var plan = @sketch.plan()
+  for replan in @replans() { plan = replan.applied_to(plan) }
   plan
 }
 

@@ -48,15 +48,15 @@ pub fn Search.step(edit self) {
   for amount in amounts {
     invariant @cost <= old @cost
 
-    @consider(with_more(@plan, hour, -amount))
+    @consider(with_more(copy @plan, hour, -amount))
     for other in 0..hour_count {
       invariant @cost <= old @cost
 
       if other == hour or @plan.reservoir.releases[hour] < amount { continue }
-      @consider(with_more(with_more(@plan, hour, -amount), other, amount))
+      @consider(with_more(with_more(copy @plan, hour, -amount), other, amount))
     }
 
-    @consider(with_more(@plan, hour, amount))
+    @consider(with_more(copy @plan, hour, amount))
   }
 }
 
@@ -66,7 +66,7 @@ fn Search.consider(edit self, proposal: Plan) {
   if cost < @cost { (@plan, @cost) = (proposal, cost) }
 }
 
-fn with_more(plan: Plan, hour: Hour, mwh: Int) -> Plan {
+fn with_more(take plan: Plan, hour: Hour, mwh: Int) -> Plan {
   plan.with_release(hour, plan.reservoir.releases[hour] + mwh)
 }
 

@@ -2,13 +2,13 @@
 // that its row shows. Nothing here is built.
 import ./period { Period }
 import ./plan { Plan }
-import ./promises { is_true_streak, was_off }
+import ./promises { is_true_streak, terms_in, was_off }
 import ./standing { Standing }
 import ./town { block_count }
 
 // If each period keeps the terms by its counts, and the counts are true, then the rows keep them.
 pub proof fn rows_keep_terms(plan: Plan, periods: [Period]) {
-  require every period in periods { promises.keeps_terms(plan, period) }
+  require every number, period in periods { promises.keeps_terms(terms_in(plan, number), period) }
   require promises.has_true_streaks(plan, periods)
   claim promises.ends_turns_on_time(plan, periods)
   claim promises.gives_whole_rests(plan, periods)
@@ -19,7 +19,8 @@ pub proof fn rows_keep_terms(plan: Plan, periods: [Period]) {
       standing = period.before[block]
       last_on = number - 1 - if standing.is_off { standing.streak / 30 } else { 0 }
       if period.is_off[block] {
-        last_on >= number - plan.terms.turn / 30 and not was_off(plan, periods, block, last_on)
+        last_on >= number - terms_in(plan, number).turn / 30
+          and not was_off(plan, periods, block, last_on)
       }
     }
   }

@@ -24,7 +24,7 @@ pub fn Timetable.new(plan: Plan) -> Timetable {
   claim every number, period in result.periods {
     period.number == number
       and promises.spares_protected(plan, period)
-      and promises.keeps_terms(plan, period)
+      and promises.keeps_terms(promises.terms_in(plan, number), period)
       and promises.is_fair(plan, period)
       and promises.follows_queue(plan, period)
       and promises.counts_every_draw(plan, period)

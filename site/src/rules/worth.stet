@@ -34,7 +34,7 @@ pub fn of_released(plan: Plan) -> List<Worth> {
   now = person_hours(plan)
   List.filled_by(hour_count, hour => {
     mwh = plan.reservoir.releases[hour]
-    spared = if mwh == 0 { 0 } else { person_hours(plan.with_release(hour, 0)) - now }
+    spared = if mwh == 0 { 0 } else { person_hours((copy plan).with_release(hour, 0)) - now }
     Worth { hour, mwh, spared }
   })
 }
@@ -65,7 +65,7 @@ pub fn of_next_lot(plan: Plan) -> List<Worth> {
   now = Toll(Timetable(plan))
   List.filled_by(hour_count, hour => {
     released = plan.reservoir.releases[hour]
-    wetter = plan.with_release(hour, released + lot_mwh)
+    wetter = (copy plan).with_release(hour, released + lot_mwh)
     mwh = wetter.reservoir.releases[hour] - released
     toll = if mwh == 0 { now } else { Toll(Timetable(wetter)) }
     is_worse = toll.short_periods > now.short_periods or toll.at_risk > now.at_risk

@@ -1,0 +1,80 @@
+import json
+import ./plain { Scheduler, Slot }
+import ./plan { from_text }
+import ./samples { LockedSketch, flat_plan, slots_of }
+import ./standing { Terms }
+import ./tomorrow
+import ./town { Block }
+import ./turns { Run }
+
+// Hillcrest is the only block that can go off, and it's needed all day.
+fn lonely_plan(terms: Terms) -> Plan {
+  var plan = Plan { ..flat_plan(480), terms }
+  plan.is_protected.fill(true)
+  plan.is_protected[Int(Block.hillcrest)] = false
+  plan
+}
+
+fn first_turns(plan: Plan) -> List<Run> { turns.of_block(Timetable(plan), :hillcrest)[..2] }
+
+test "a turn that has reached a new, shorter limit ends at the lock, and a longer one lets it go on" {
+  var plan = before(lonely_plan(Terms { turn: 180, rest: 60, surge: 0 }), 2)
+  plan.terms.turn = 60
+  expect first_turns(plan) == [Run { from: 0, to: 4 }, Run { from: 6, to: 8 }]
+  plan.terms.turn = 240
+  expect first_turns(plan) == [Run { from: 0, to: 8 }, Run { from: 10, to: 18 }]
+}
+
+test "a rest that began before the lock counts towards the new one" {
+  var plan = before(lonely_plan(Terms { turn: 60, rest: 120, surge: 0 }), 2)
+  plan.terms.rest = 30
+  expect first_turns(plan) == [Run { from: 0, to: 2 }, Run { from: 4, to: 6 }]
+  plan.terms.rest = 180
+  expect first_turns(plan) == [Run { from: 0, to: 2 }, Run { from: 8, to: 10 }]
+}
+
+test "a block that comes back at the lock surges by the new terms" {
+  var plan = before(lonely_plan(Terms { turn: 60, rest: 60, surge: 0 }), 1)
+  plan.terms.surge = 50
+  expect Timetable(plan).periods[2].draws_kw[Int(Block.hillcrest)] == 45_000
+}
+
+test "a lock changes no turn, and can't be moved back" (locked: LockedSketch, hour: Hour) {
+  plan = locked.plan()
+  expect Timetable(before(plan, hour)) == Timetable(plan)
+  expect before(plan, hour).first_open_hour() == max(hour, plan.first_open_hour())
+  if hour < plan.first_open_hour() { expect before(plan, hour) == plan }
+}
+
+// The plain scheduler lives through the day, and never goes back over an hour.
+test "a day that's replanned matches a plain scheduler that's given each change as it comes" (
+  locked: LockedSketch,
+) {
+  var plan = locked.sketch.plan(), scheduler = Scheduler(locked.sketch.plan())
+  var slots = List<Slot>()
+  for hour in 0..24 {
+    for replan in locked.replans().filter(replan => replan.hour == hour) {
+      plan = replan.applied_to(plan)
+    }
+
+    slots.append(scheduler.add_hour(plan, hour))
+  }
+
+  expect slots_of(Timetable(plan)) == slots and plain.first_day(plan) == slots
+
+  // The next day goes on from there, under the latest terms and protection.
+  next = tomorrow.after(plan)
+  expect next.lock is none
+  expect slots_of(Timetable(next))
+    == scheduler.add_day(Plan { ..plan, lock: none, reservoir: next.reservoir })
+}
+
+test "a lock is saved with its plan" (locked: LockedSketch) {
+  expect from_text(json.encode(locked.plan())) == locked.plan()
+}
+
+test "a saved lock that leaves no hour open is refused" {
+  plan = before(flat_plan(500), 23)
+  policy = json.encode(plan.policy_at(0))
+  expect from_text(json.encode(plan).replace(`"kept":[`, "\"kept\":[{policy},")) is none
+}
