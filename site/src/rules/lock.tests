@@ -1,8 +1,12 @@
 import json
+import ./curve { Curve }
 import ./plain { Scheduler, Slot }
 import ./plan { from_text }
-import ./samples { LockedSketch, flat_plan, slots_of }
+import ./reservoir { Stored }
+import ./samples { LockedSketch, Replan, flat_plan, slots_of }
+import ./search { Search }
 import ./standing { Terms }
+import ./stroke { Point, Stroke }
 import ./tomorrow
 import ./town { Block }
 import ./turns { Run }
@@ -77,4 +81,49 @@ test "a saved lock that leaves no hour open is refused" {
   plan = before(flat_plan(500), 23)
   policy = json.encode(plan.policy_at(0))
   expect from_text(json.encode(plan).replace(`"kept":[`, "\"kept\":[{policy},")) is none
+}
+
+type Edit =
+  | set(Curve, hour: Hour, mw: i16)
+  | release(hour: Hour, mw: u8)
+  | drag(Curve, from: Hour, to: Hour, mw: i16, is_whole: Bool)
+  | store(Stored)
+  | replan(Replan)
+  | search
+
+type Edits = List<Edit> where it.size <= 6
+
+fn edited(take plan: Plan, change: Edit) -> Plan {
+  match change {
+    :set(curve, hour, mw) => curve.set(edit plan, hour, mw)
+    :release(hour, mw) => plan = plan.with_release(hour, mw)
+    :drag(curve, from, to, mw, is_whole) => {
+      var stroke = Stroke(plan, curve, Point { hour: from, mw: 50 }, is_whole: is_whole)
+      stroke.move_to(Point { hour: to, mw })
+      plan = stroke.plan
+    }
+    :store(mwh) => plan.resize_store(mwh)
+    :replan(replan) => plan = replan.applied_to(plan)
+    :search => {
+      var search = Search(plan)
+      for _ in 0..=plan.first_open_hour() { search.step() }
+      plan = search.plan
+    }
+  }
+
+  plan
+}
+
+test "no change to a plan reaches a locked hour" (locked: LockedSketch, edits: Edits) {
+  var plan = locked.plan()
+  for change in edits {
+    (next, hours) = (edited(copy plan, change), plan.first_open_hour())
+    expect Timetable(next).periods[..2 * hours] == Timetable(plan).periods[..2 * hours]
+    for curve in Curve.all {
+      expect curve.levels(next)[..hours] == curve.levels(plan)[..hours]
+    }
+
+    expect next.reservoir.releases.sum() <= next.reservoir.stored
+    plan = next
+  }
 }

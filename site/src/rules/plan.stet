@@ -1,7 +1,7 @@
 // Everything that the scheduler chooses. The timetable is worked out from this alone.
 import json { Json }
 import ./clock { Hour, hour_count, period_count }
-import ./reservoir { Reservoir }
+import ./reservoir { Reservoir, Stored }
 import ./standing { Standing, Terms }
 import ./town { block_count }
 
@@ -60,15 +60,27 @@ pub fn from_text(text: Str) -> Plan? {
   if has_room { plan } else { none }
 }
 
+// A locked hour's release stays as it is.
 pub fn Plan.with_release(take self, hour: Hour, wanted: Int) -> Plan {
   spec releases = result.reservoir.releases
-  claim if 0 <= wanted <= (old @reservoir).releases[hour] { releases[hour] == wanted }
+  claim if (old self).is_locked(hour) { result == old self }
+  claim if not (old self).is_locked(hour) and 0 <= wanted <= (old @reservoir).releases[hour] {
+    releases[hour] == wanted
+  }
+
   claim every other: Hour {
     other == hour or releases[other] == (old @reservoir).releases[other]
   }
 
   claim result == Plan { ..old self, reservoir: result.reservoir }
 
-  @reservoir.set_release(hour, wanted)
+  if not @is_locked(hour) { @reservoir.set_release(hour, wanted) }
   self
+}
+
+pub fn Plan.resize_store(edit self, wanted: Stored) {
+  claim self
+    == Plan { ..old self, reservoir: (old @reservoir).resized(wanted, from: @first_open_hour()) }
+
+  @reservoir = @reservoir.resized(wanted, from: @first_open_hour())
 }

@@ -23,6 +23,8 @@ pub fn Reservoir.new(stored: Stored) -> Reservoir {
 
 pub fn Reservoir.released(self) -> Int { @releases.sum() }
 
+pub fn Reservoir.released_before(self, hour: Hour) -> Stored { @releases[..hour].sum() }
+
 pub fn Reservoir.left(self) -> Stored {
   claim result + @releases.sum() == @stored
 
@@ -39,55 +41,59 @@ pub fn Reservoir.set_release(edit self, hour: Hour, wanted: Int) {
   @releases[hour] = wanted.clamp(0, min(turbine_mw, @releases[hour] + @left()))
 }
 
-// Moves every hour's release by one amount, which is as much of what's wanted as the store allows.
-pub fn Reservoir.lifted(self, wanted: Int) -> Reservoir {
+// Moves every release from one hour on by one amount, which is as much of what's wanted as the
+// store allows.
+pub fn Reservoir.lifted(self, wanted: Int, from: Hour = 0) -> Reservoir {
   claim result.stored == @stored
+  claim every hour in 0..from { result.releases[hour] == @releases[hour] }
   claim any by_mw: Int {
-    every hour: Hour {
+    every hour in from..hour_count {
       result.releases[hour] == (@releases[hour] + by_mw).clamp(0, turbine_mw)
     }
   }
 
   for by_mw in reverse -turbine_mw..=wanted.clamp(-turbine_mw, turbine_mw) {
     var releases = copy @releases
-    for edit release in releases { release = (release + by_mw).clamp(0, turbine_mw) }
+    for hour in from..hour_count {
+      releases[hour] = (releases[hour] + by_mw).clamp(0, turbine_mw)
+    }
+
     if releases.sum() <= @stored { return Reservoir { stored: @stored, releases } }
   }
 
-  panic("releasing nothing fits in any store")
+  panic("releasing nothing more fits in any store")
 }
 
-// If the releases no longer fit in the new store, they all shrink in proportion, rounded down.
-pub fn Reservoir.resized(self, stored: Stored) -> Reservoir {
-  claim result.stored == stored
-  claim if @released() <= stored { result.releases == @releases }
-  claim if @released() > stored {
-    every hour in 0..hour_count {
-      0 <= @releases[hour] * stored - result.releases[hour] * @released() < @released()
+// The releases before `from` stay, so the store stops at their sum. If the others no longer fit in
+// what remains, they all shrink in proportion, rounded down.
+pub fn Reservoir.resized(self, wanted: Stored, from: Hour = 0) -> Reservoir {
+  spec gone = @releases[..from].sum()
+  spec planned = @releases.sum() - gone
+  claim result.stored == max(wanted, gone)
+  claim every hour in 0..from { result.releases[hour] == @releases[hour] }
+  claim if @released() <= result.stored { result.releases == @releases }
+  claim if @released() > result.stored {
+    every hour in from..hour_count {
+      0 <= @releases[hour] * (result.stored - gone) - result.releases[hour] * planned < planned
     }
   }
 
-  released = @released()
-  if released <= stored { return Reservoir { stored, releases: @releases } }
+  spent = @released_before(from)
+  stored = max(wanted, spent)
+  if @released() <= stored { return Reservoir { stored, releases: @releases } }
 
-  var smaller = Reservoir(stored)
-  for hour in 0..hour_count {
-    // The hours so far have taken no more than their share, so there's room for this one's.
-    invariant smaller.stored == stored
-    invariant smaller.released() * released <= @releases[..hour].sum() * stored
+  (room, asked) = (stored - spent, @released() - spent)
+  var releases = copy @releases
+  for hour in from..hour_count {
+    // The hours so far have taken no more than their share, so they all fit.
+    invariant (releases[..hour].sum() - spent) * asked <= (@releases[..hour].sum() - spent) * room
     invariant every other in 0..hour_count {
-      smaller.releases[other] == if other < hour { @releases[other] * stored / released } else { 0 }
+      releases[other]
+        == if from <= other < hour { @releases[other] * room / asked } else { @releases[other] }
     }
 
-    share = @releases[hour] * stored / released
-    spec taken = smaller.released()
-    prove @releases[..hour + 1].sum() <= released
-    prove (taken + share) * released <= @releases[..hour + 1].sum() * stored
-    prove taken + share <= stored and 0 <= share <= @releases[hour]
-    smaller.set_release(hour, share)
-    prove smaller.releases[hour] == share
-    prove smaller.released() == taken + share
+    releases[hour] = @releases[hour] * room / asked
   }
 
-  smaller
+  Reservoir { stored, releases }
 }

@@ -34,3 +34,18 @@ test "a store that just holds the releases leaves them alone" {
   reservoir.set_release(23, 70)
   expect reservoir.resized(70).releases[23] == 70 and reservoir.resized(69).releases[23] == 69
 }
+
+test "the store stops at exactly the water that has gone, and only later hours shrink" {
+  var reservoir = Reservoir(300)
+  for (hour, mw) in [(7, 83), (8, 50), (23, 100)] { reservoir.set_release(hour, mw) }
+  for (wanted, stored, releases) in [
+    (233, 233, [83, 50, 100]),
+    (232, 232, [83, 49, 99]),
+    (90, 90, [83, 2, 4]),
+    (0, 83, [83, 0, 0]),
+  ] {
+    smaller = reservoir.resized(wanted, from: 8)
+    expect smaller.stored == stored
+      and [7, 8, 23].map(hour => Int(smaller.releases[hour])) == releases
+  }
+}

@@ -1,3 +1,4 @@
+import ./lock
 import ./samples { Sketch, flat_plan }
 import ./scenarios { Scenario }
 
@@ -29,4 +30,12 @@ test "a step changes only the releases, and never for the worse" (sketch: Sketch
   expect search.plan.reservoir.stored == plan.reservoir.stored
   (before, after) = (Toll(Timetable(plan)), Toll(Timetable(search.plan)))
   expect (after.at_risk, after.dark) <= (before.at_risk, before.dark)
+}
+
+test "the search leaves a locked hour's gap and its wasted water, and spends the rest" {
+  var plan = flat_plan(500, stored: 200).with_release(5, 90).with_release(15, 90)
+  plan.supply[3] = 400
+  plan.supply[10] = 460
+  reservoir = finished(lock.before(plan, 10)).reservoir
+  expect [3, 5, 10, 15].map(hour => Int(reservoir.releases[hour])) == [0, 90, 40, 0]
 }

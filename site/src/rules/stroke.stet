@@ -25,8 +25,8 @@ pub type Stroke {
   offset: Int,
   is_whole: Bool,
 }
-  // A drag changes nothing but the curve that's held.
-  claim curve.has_same_setup(@plan, @before)
+  // A drag changes nothing but the open hours of the curve that's held.
+  claim curve.has_same_setup(@plan, @before) and curve.keeps_locked_levels(@plan, @before)
   claim every other: Curve {
     every hour: Hour {
       other == @curve or other.level(@plan, hour) == other.level(@before, hour)
@@ -45,10 +45,10 @@ pub fn Stroke.new(
   Stroke { curve, plan, before: plan, first: at, last: at, offset, is_whole }
 }
 
-// Whether every hour has moved by one amount, as far as the curve's limits.
+// Whether every open hour has moved by one amount, as far as the curve's limits.
 spec fn keeps_shape(curve: Curve, plan: Plan, before: Plan) -> Bool {
   any by_mw: Int {
-    every hour: Hour {
+    every hour in before.first_open_hour()..hour_count {
       curve.level(plan, hour) == (curve.level(before, hour) + by_mw).clamp(0, curve.limit)
     }
   }
@@ -67,13 +67,14 @@ fn Stroke.lift(edit self, by_mw: Int) {
   claim keeps_shape(@curve, @plan, @before)
 
   @plan = @before
+  from = @before.first_open_hour()
   if @curve == :release {
-    @plan.reservoir = @before.reservoir.lifted(by_mw)
+    @plan.reservoir = @before.reservoir.lifted(by_mw, from: from)
     return
   }
 
-  for hour in 0..hour_count {
-    invariant every done in 0..hour {
+  for hour in from..hour_count {
+    invariant every done in from..hour {
       @curve.level(@plan, done) == (@curve.level(@before, done) + by_mw).clamp(0, @curve.limit)
     }
 

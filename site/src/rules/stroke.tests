@@ -1,4 +1,4 @@
-import ./samples { Sketch, flat_plan }
+import ./samples { LockedSketch, Sketch, flat_plan }
 
 test "the nearer curve is the one that's picked up" {
   plan = flat_plan(460)
@@ -46,6 +46,26 @@ test "a whole curve goes as far as it's pulled, or as the store allows" (sketch:
   var expected = List<Int>()
   for by_mw in min(wanted, 0)..=wanted {
     levels = curve.levels(plan).map(level => (level + by_mw).clamp(0, curve.limit))
+    if curve != :release or levels.sum() <= plan.reservoir.stored { expected = levels }
+  }
+
+  expect curve.levels(stroke.plan) == expected
+}
+
+test "a whole curve moves its open hours alone, wherever it's held" (
+  locked: LockedSketch,
+  held: Hour,
+  pull: i8,
+) {
+  (plan, curve) = (locked.plan(), each(Curve.all))
+  (from, wanted) = (plan.first_open_hour(), Int(pull) / 5 * 5)
+  var stroke = Stroke(plan, curve, Point { hour: held, mw: 0 }, is_whole: true)
+  stroke.move_to(Point { hour: held, mw: wanted })
+
+  before = curve.levels(plan)
+  var expected = List<Int>()
+  for by_mw in min(wanted, 0)..=wanted {
+    levels = before[..from] + before[from..].map(level => (level + by_mw).clamp(0, curve.limit))
     if curve != :release or levels.sum() <= plan.reservoir.stored { expected = levels }
   }
 

@@ -21,7 +21,8 @@ fn person_hours(plan: Plan) -> Int {
   Toll(Timetable(plan)).person_hours()
 }
 
-// What the water that's already in each hour spares, compared with not releasing it.
+// What the water that's already in each hour spares, compared with not releasing it. A locked
+// hour's can't be taken back, so it counts for nothing.
 pub fn of_released(plan: Plan) -> List<Worth> {
   claim result.size == hour_count
   claim every hour, worth in result {
@@ -34,19 +35,25 @@ pub fn of_released(plan: Plan) -> List<Worth> {
   now = person_hours(plan)
   List.filled_by(hour_count, hour => {
     mwh = plan.reservoir.releases[hour]
-    spared = if mwh == 0 { 0 } else { person_hours((copy plan).with_release(hour, 0)) - now }
+    spared = if mwh == 0 or plan.is_locked(hour) {
+      0
+    } else {
+      person_hours((copy plan).with_release(hour, 0)) - now
+    }
+
     Worth { hour, mwh, spared }
   })
 }
 
 // What one more lot would spare in each hour. The lot is smaller where the turbines or the store
-// can't give all of it.
+// can't give all of it, and a locked hour gets none.
 pub fn of_next_lot(plan: Plan) -> List<Worth> {
   claim result.size == hour_count
   claim every hour, worth in result {
     released = plan.reservoir.releases[hour]
+    room = if plan.is_locked(hour) { 0 } else { turbine_mw - released }
     worth.hour == hour
-      and worth.mwh == min(lot_mwh, min(turbine_mw - released, plan.reservoir.left()))
+      and worth.mwh == min(lot_mwh, min(room, plan.reservoir.left()))
       and worth.spared
         == person_hours(plan) - person_hours(plan.with_release(hour, released + worth.mwh))
   }

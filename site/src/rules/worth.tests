@@ -1,6 +1,7 @@
+import ./lock
 import ./plain
 import ./reservoir { Stored }
-import ./samples { Sketch, flat_plan }
+import ./samples { Replan, Sketch, flat_plan }
 import ./scenarios { Scenario }
 import ./standing { Terms }
 
@@ -101,4 +102,22 @@ test "so are those of a scenario with other terms and another store" (
 test "the best of the released water may be water that has worsened the shortfall" {
   worths = of_released(Scenario.cold_snap.plan().with_release(4, 40))
   expect best(worths) == Worth { hour: 4, mwh: 40, spared: 63_622 }
+}
+
+test "a locked hour is worth nothing, and the hour at the lock still counts" {
+  plan = two_gaps(100).with_release(3, 10).with_release(10, 20)
+  expect best(of_next_lot(lock.before(plan, 10)))?.hour == 10
+  expect best(of_released(lock.before(plan, 10)))?.hour == 10
+  expect best(of_next_lot(lock.before(plan, 11))) is none
+  expect best(of_released(lock.before(plan, 11))) is none
+}
+
+test "a replanned scenario's marks and best hour are what the plain scheduler finds" (
+  scenario: Scenario,
+  replan: Replan,
+) {
+  plan = replan.applied_to(scenario.plan())
+  expect_plain_advice(plan)
+  expect of_next_lot(plan)[..replan.hour]
+    .all(lot => lot == Worth { hour: lot.hour, mwh: 0, spared: 0 })
 }

@@ -18,7 +18,7 @@ pub view Settings() {
       step={10}
       on.slide={
         if Stored.of(value) is some(mwh) {
-          desk.preview(it => it.reservoir = it.reservoir.resized(mwh))
+          desk.preview(it => it.resize_store(mwh))
         }
       }
     />
