@@ -4,6 +4,7 @@ import extra/undo
 import widgets/toasts
 import ./rules/clock { Hour }
 import ./rules/curve { Curve }
+import ./rules/lock
 import ./rules/plan { Plan, from_text }
 import ./rules/scenarios { Scenario }
 import ./rules/search { Search }
@@ -131,6 +132,10 @@ pub fn start_next_day() {
     "It's day {@plan.day}. The minutes off carry over, and so does the {@plan.reservoir.stored} MWh that was left."
   )
 }
+
+pub fn lock_before(hour: Hour) { change(it => it = lock.before(it, hour)) }
+
+pub fn unlock() { change(it => it.lock = none) }
 
 pub fn set_level(curve: Curve, hour: Hour, mw: Int) { change(it => curve.set(edit it, hour, mw)) }
 

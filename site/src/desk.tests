@@ -1,6 +1,6 @@
 import json
 import test_tabs { BrowserTab, css, open_tab, wait }
-import ./views/gestures { aim, drag, levels }
+import ./views/gestures { aim, drag, levels, pick }
 
 with test_tabs
 
@@ -176,6 +176,8 @@ type Step =
   | rest(periods: u8)
   | load(Scenario)
   | next_day
+  | lock(hour: u8)
+  | unlock
   | undo
   | redo
   | reload
@@ -197,9 +199,7 @@ fn take_step(tab: BrowserTab, step: Step, take plan: Plan) -> Plan {
     :store(tens) => {
       // The slider rests at the nearest ten, and choosing where it already is isn't a change.
       mwh = Int(tens) % 101 * 10
-      if mwh != (plan.reservoir.stored + 5) / 10 * 10 {
-        plan.reservoir = plan.reservoir.resized(mwh)
-      }
+      if mwh != (plan.reservoir.stored + 5) / 10 * 10 { plan.resize_store(mwh) }
 
       tab.type("Stored water", "{mwh}")
     }
@@ -224,6 +224,14 @@ fn take_step(tab: BrowserTab, step: Step, take plan: Plan) -> Plan {
       tab.click("Next day")
       plan = tomorrow.after(plan)
     }
+    :lock(number) => {
+      hour = 17 + Int(number) % 3
+      pick(tab, hour)
+      expect tab.is_disabled("Lock before {hour}:00") == plan.is_locked(hour)
+      if not plan.is_locked(hour) { tab.click("Lock before {hour}:00") }
+      plan = lock.before(plan, hour)
+    }
+    :unlock => if plan.lock.take() is not none { tab.click("Unlock") }
     :undo | :redo | :reload => panic("that step only moves through the history")
   }
 

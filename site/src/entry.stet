@@ -20,6 +20,9 @@ pub fn drop(curve: Curve) {
 
 pub fn enter() {
   Entry { curve, hour, mw } = @waiting.take() else return
+
+  // Another tab may have locked the hour since the level was typed.
+  if desk.plan.is_locked(hour) { return }
   desk.set_level(curve, hour, mw)
   level = curve.level(desk.plan, hour)
   if mw < 0 or mw > curve.limit {

@@ -37,3 +37,22 @@ pub fn levels(tab: BrowserTab, curve: Str, hours: [Int]) -> List<Int> {
     level.to_int() else panic("its level isn't a number")
   })
 }
+
+pub fn pick(tab: BrowserTab, hour: Int) { tab.type("Time of day", "{2 * hour}") }
+
+pub fn lock_before(tab: BrowserTab, hour: Int) {
+  pick(tab, hour)
+  tab.click("Lock before {hour.zero_pad(2)}:00")
+}
+
+pub fn open_locked(hour: Int) -> BrowserTab {
+  tab = open_tab("/")
+  lock_before(tab, hour)
+  tab
+}
+
+pub fn set_supply(tab: BrowserTab, hour: Int, mw: Int) {
+  pick(tab, hour)
+  tab.type("Supply in this hour", "{mw}")
+  tab.press("enter")
+}

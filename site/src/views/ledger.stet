@@ -60,6 +60,7 @@ view Amount(tone: Literal, label: Str, kw: Int, ...div) {
 
 view Level(curve: Curve, sign: Str) {
   live level = curve.level(desk.plan, moment.hour)
+  live is_locked = desk.plan.is_locked(moment.hour)
   var typed: Int? = @level
 
   fn show_level() {
@@ -68,7 +69,7 @@ view Level(curve: Curve, sign: Str) {
   }
 
   task follow_plan {
-    restart on @level, moment.hour
+    restart on @level, moment.hour, @is_locked
 
     show_level()
   }
@@ -89,6 +90,7 @@ view Level(curve: Curve, sign: Str) {
         key={moment.hour}
         inputmode="numeric"
         aria-label="{curve.label} in this hour"
+        disabled={@is_locked}
         value={edit @typed}
         on.focus={moment.pause()}
         on.input={entry.hold(curve, moment.hour, @typed)}

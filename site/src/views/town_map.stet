@@ -7,6 +7,7 @@ import ../rules/toll
 import ../rules/town { Block }
 import ../rules/turns
 import ../words
+import ./lock_bar { LockBar }
 import ./skyline
 
 pub view TownMap() {
@@ -34,6 +35,7 @@ pub view TownMap() {
       for block in Block.all { <Tile block={block}/> }
     </ul>
     <Controls/>
+    <LockBar/>
   </section>
 }
 

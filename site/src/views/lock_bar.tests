@@ -1,0 +1,160 @@
+import json
+import test_tabs { BrowserTab, css, open_tab, wait }
+import ../rules/scenarios { Scenario }
+import ./gestures { aim, drag, levels, lock_before, open_locked, open_touch_tab, pick, set_supply }
+
+with test_tabs
+
+fn status(tab: BrowserTab) -> Text { tab.texts(css("#lock-status"))[0] }
+
+fn disabled_fields(tab: BrowserTab) -> Int {
+  ["Demand", "Supply", "Water"].count(curve => tab.is_disabled("{curve} in this hour"))
+}
+
+test "the button follows the hour, and locks the earlier ones without changing a turn" {
+  tab = open_tab("/")
+  figures = tab.texts(css(".turn, .minutes, .totals dd"))
+  expect status(tab) == "Not locked" and not tab.is_visible("Unlock")
+  tab.type("Time of day", "29")
+  tab.click("Lock before 14:00")
+  expect status(tab) == "Locked before 14:00" and tab.is_visible("Unlock")
+  expect tab.texts(css(".turn, .minutes, .totals dd")) == figures
+  expect tab.is_enabled("Lock before 14:00") and disabled_fields(tab) == 0
+  tab.type("Time of day", "27")
+  expect tab.is_disabled("Lock before 13:00") and disabled_fields(tab) == 3
+}
+
+test "a lock at midnight leaves every hour open" {
+  tab = open_locked(0)
+  expect status(tab) == "Locked before 00:00" and disabled_fields(tab) == 0
+}
+
+test "locking and unlocking are each one step, and a lock outlasts a reload" {
+  tab = open_locked(14)
+  lock_before(tab, 16)
+  tab.click("Unlock")
+  for earlier in ["Locked before 16:00", "Locked before 14:00", "Not locked"] {
+    tab.click("Undo")
+    expect status(tab) == earlier
+  }
+
+  expect tab.is_disabled("Undo")
+  tab.click("Redo")
+  tab.reload()
+  expect status(tab) == "Locked before 14:00"
+}
+
+test "a scenario and the next day start unlocked" {
+  tab = open_locked(14)
+  for label in each(["Scenarios", "Evening breakdown"][..], ["Next day"][..]) { tab.click(label) }
+  expect status(tab) == "Not locked"
+}
+
+test "a plan that was saved before there were locks opens unlocked" {
+  tab = open_locked(14)
+  text = json.encode(Scenario.drought.plan())
+  expect not text.contains("lock")
+  tab.store(:local, "blackout-turns", text)
+  tab.reload()
+  expect status(tab) == "Not locked" and tab.texts(css("#water-left")) == ["120 of 120 MWh left"]
+}
+
+test "the keys can lock and unlock, and the focus isn't lost" {
+  tab = open_tab("/")
+  tab.focus("Time of day")
+  tab.press("tab")
+  tab.press("enter")
+  expect status(tab) == "Locked before 19:00"
+  tab.press("shift+tab")
+  tab.press("enter")
+  expect status(tab) == "Not locked" and tab.is_focused("Lock before 19:00")
+}
+
+test "the keys and the clock go through locked hours, and change only open ones" {
+  tab = open_locked(14)
+  curve = each("Demand", "Supply", "Water")
+  saved = tab.stored(:local, "blackout-turns")
+  tab.press_in("{curve} at 14:00", "left")
+  for key in ["up", "pageup", "down", "pagedown", "up"] { tab.press(key) }
+  expect tab.texts(css(".town h2")) == ["13:00"] and tab.stored(:local, "blackout-turns") == saved
+  tab.click("Play the day")
+  wait(1s)
+  expect tab.texts(css(".town h2")) == ["14:00"]
+  tab.press_in("{curve} at 14:00", "up")
+  expect tab.stored(:local, "blackout-turns") != saved
+}
+
+test "a sweep and a drag with Shift move only the open hours" {
+  tab = open_locked(14)
+  drag(tab, "#power", (10, 510), (16, 210))
+  expect levels(tab, "supply", [10, 11, 12, 13, 14, 15, 16, 17])
+    == [510, 560, 580, 580, 310, 260, 210, 400]
+  tab.key_down("shift")
+  drag(tab, "#water", (17, 60), (17, 0))
+  expect levels(tab, "release", [7, 8, 9, 16, 17, 18, 19]) == [20, 40, 20, 0, 0, 0, 0]
+  expect tab.texts(css("#water-left")) == ["280 of 360 MWh left"]
+}
+
+test "a smaller store shrinks the open hours alone, and stops at the locked water" {
+  tab = open_locked(14)
+  hours = [7, 8, 9, 16, 17, 18, 19]
+  tab.type("Stored water", "150")
+  expect levels(tab, "release", hours) == [20, 40, 20, 13, 26, 21, 8]
+  expect tab.texts(css("#water-left")) == ["2 of 150 MWh left"]
+  for _ in 0..2 {
+    tab.type("Stored water", "0")
+    expect levels(tab, "release", hours) == [20, 40, 20, 0, 0, 0, 0]
+    expect tab.texts(css("#water-left")) == ["0 of 80 MWh left"]
+      and tab.value("Stored water") == "80"
+  }
+
+  expect tab.texts(css("#dark, #shortfalls b")) == ["1,550,000", "Still short 19:00–20:30,"]
+}
+
+test "a finger that pulls the store past the locked water leaves it at exactly that" {
+  tab = open_touch_tab()
+  tab.resize(390, 2400)
+  tab.press_in("Water at 03:00", "up")
+  pick(tab, 14)
+  tab.tap("Lock before 14:00")
+  tab.finger_down("Stored water", 60.0, 8.0)
+  for x in [30.0, 12.0, 1.0] { tab.finger_move("Stored water", x, 8.0) }
+  tab.finger_up()
+  expect tab.texts(css("#water-left")) == ["0 of 85 MWh left"] and tab.value("Stored water") == "90"
+  tab.reload()
+  expect tab.texts(css("#water-left")) == ["0 of 85 MWh left"]
+}
+
+test "a level that's still being typed is entered before the lock" {
+  tab = open_tab("/")
+  tab.type("Supply in this hour", "555")
+  tab.fire_event("Lock before 19:00", "click")
+  tab.click("Undo")
+  expect status(tab) == "Not locked" and levels(tab, "supply", [19]) == [555]
+}
+
+test "a lock from another tab drops a level that's being typed, and stops a search" {
+  (first, second) = (open_tab("/"), open_tab("/"))
+  if each(true, false) {
+    first.type("Supply in this hour", "555")
+  } else {
+    first.click("Spend it for me")
+  }
+
+  lock_before(second, 20)
+  saved = second.stored(:local, "blackout-turns")
+  wait(2s)
+  expect first.value("Supply in this hour") == "400" and disabled_fields(first) == 3
+  pick(first, 21)
+  expect first.stored(:local, "blackout-turns") == saved and first.count(css(".toast")) == 0
+}
+
+test "a lock in the middle of a search stops it, so the locked hours stay" {
+  tab = open_tab("/")
+  tab.click("Spend it for me")
+  wait(100ms)
+  tab.click("Lock before 19:00")
+  turns = tab.texts(css(".turn, #water-left"))
+  wait(2s)
+  expect tab.texts(css(".turn, #water-left")) == turns and status(tab) == "Locked before 19:00"
+}
