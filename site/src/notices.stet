@@ -13,10 +13,11 @@ pub Notice is fields.Fields
 pub fn all(plan: Plan, timetable: Timetable) -> List<Notice> {
   Block.all.map(block => {
     runs = turns.of_block(timetable, block)
-    times = if plan.is_protected[Int(block)] {
-      "Protected"
-    } else if runs.is_empty() {
-      "No outage"
+    is_protected = plan.is_protected[Int(block)]
+    times = if runs.is_empty() {
+      if is_protected { "Protected" } else { "No outage" }
+    } else if is_protected {
+      "{words.spans(runs)}, then protected"
     } else {
       words.spans(runs)
     }

@@ -158,3 +158,77 @@ test "a lock in the middle of a search stops it, so the locked hours stay" {
   wait(2s)
   expect tab.texts(css(".turn, #water-left")) == turns and status(tab) == "Locked before 19:00"
 }
+
+fn turns_of(tab: BrowserTab, block: Str) -> List<Text> { tab.texts(css("#row-{block} .turn")) }
+
+fn surge_at(tab: BrowserTab, hour: Int) -> Text {
+  pick(tab, hour)
+  tab.texts(css("#surge dd"))[0]
+}
+
+test "a block that's protected in the middle of a turn keeps that turn, up to the lock" {
+  tab = open_locked(8)
+  tab.click("Protect Hillcrest")
+  expect tab.texts(css("#row-hillcrest :is(.turn, .note)")) == ["07:00–08:00", "Then protected"]
+  expect turns_of(tab, "orchard")[0] == "08:00–10:00" and tab.texts(css("#dark")) == ["1,480,000"]
+  tab.type("Time of day", "15")
+  expect tab.texts(css("#tile-hillcrest small")) == ["Off until 08:00"]
+  expect surge_at(tab, 8) == "10.17 MW" and tab.texts(css("#tile-hillcrest small")) == ["Protected"]
+  tab.click("Download CSV")
+  expect tab.downloads()[0].text().lines().filter(line => line.contains("Hillcrest"))
+    == ["07:00,08:00,Outage,Hillcrest,27000,"]
+  tab.click("List")
+  row = css("tbody tr:first-child > *")
+  expect tab.texts(row) == ["Hillcrest", "27,000", "07:00–08:00, then protected", "60"]
+  tab.click("Unlock")
+  expect tab.texts(row) == ["Hillcrest", "27,000", "Protected", "0"]
+  expect tab.texts(css("#dark")) == ["1,442,000"]
+}
+
+test "the town and the sum show a locked hour under the terms and protection that it had" {
+  tab = open_locked(14)
+  tab.type("Time of day", each("18", "27"))
+  shown = css("#people-off, .ledger :is(dt, dd, p), .is-dark b, .is-surging b, .is-guarded b")
+  before = tab.texts(shown)
+  for block in ["Hospital", "Midtown", "Northgate"] { tab.click("Protect {block}") }
+  tab.type("Restart surge", "0")
+  tab.type("Rest after a turn", "240")
+  expect tab.texts(shown) == before
+  expect tab.count(css(".surges")) == 4
+}
+
+fn open_twice_replanned() -> BrowserTab {
+  tab = open_locked(16)
+  for (turn, surge, dark) in [("60", "60", "1,284,500"), ("180", "0", "1,294,500")] {
+    if turn == "180" { lock_before(tab, 20) }
+    tab.type("Longest turn", turn)
+    tab.type("Restart surge", surge)
+    expect turns_of(tab, "hillcrest")[0] == "07:00–09:00"
+      and turns_of(tab, "midtown")[0] == "15:00–16:00"
+    expect [9, 16].map(hour => surge_at(tab, hour)) == ["9.9 MW", "69.6 MW"]
+    expect tab.texts(css("#dark")) == [dark]
+  }
+
+  tab
+}
+
+test "each locked hour keeps its terms through a later lock, and a reload" {
+  tab = open_twice_replanned()
+  if each(false, true) { tab.reload() }
+  expect turns_of(tab, "market") == ["16:00–17:00", "19:00–22:00"]
+  expect [9, 16].map(hour => surge_at(tab, hour)) == ["9.9 MW", "69.6 MW"]
+  expect tab.texts(css("#dark, #short, #at-risk"))
+    == ["1,294,500", "2 h 30 min", "175,082 person-hours at risk"]
+}
+
+test "unlocking takes the latest terms, and so does the next day, with the day as it went" {
+  tab = open_twice_replanned()
+  tab.click("Unlock")
+  expect tab.texts(css("#dark, #at-risk")) == ["1,383,000", "every period is covered"]
+  tab.click("Undo")
+  tab.click("Next day")
+  expect status(tab) == "Not locked"
+  expect tab.texts(css(".settings b")) == ["120 MWh", "+0%", "3 h", "2 h"]
+  expect tab.texts(css("#row-hillcrest :is(.turn, .minutes)")) == ["16:00–19:00", "360 minutes off"]
+  expect tab.texts(css("#dark")) == ["1,556,000"]
+}

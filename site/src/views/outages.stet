@@ -5,6 +5,7 @@ import extra/data_table
 import widgets/tabs
 import ../desk
 import ../notices
+import ../rules/clock { first_period_of }
 import ../rules/turns
 import ../words
 import ./timeline { Timeline }
@@ -81,7 +82,10 @@ view Shortfalls() {
   if not @runs.is_empty() {
     <p id="shortfalls">
       <b>"Still short {words.spans(@runs)},"</b>
-      " with every eligible block off. Try more water, a shorter rest or fewer protected blocks."
+      " with every eligible block off."
+      if @runs.any(run => run.to > first_period_of(desk.plan.first_open_hour())) {
+        " Try more water, a shorter rest or fewer protected blocks."
+      }
     </p>
   }
 }

@@ -1,4 +1,5 @@
 import test_tabs { css, open_tab }
+import ./gestures { lock_before, open_locked }
 
 with test_tabs
 
@@ -50,4 +51,12 @@ test "the timeline counts every day's minutes, and the list only today's" {
   expect tab.texts(css("#row-hillcrest .minutes")) == ["240 minutes off"]
   tab.click("List")
   expect tab.texts(css("tbody tr:first-child > *")) == ["Hillcrest", "27,000", "Protected", "0"]
+}
+
+test "a shortfall that's all in locked hours is still named, with nothing to try" {
+  tab = open_locked(19)
+  expect tab.has_text(css("#shortfalls"), "Try more water")
+  lock_before(tab, 20)
+  expect tab.texts(css("#shortfalls"))
+    == ["Still short 19:00–19:30, with every eligible block off."]
 }

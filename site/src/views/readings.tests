@@ -4,7 +4,7 @@ import test_tabs { BrowserTab, css }
 import ../rules/clock { PeriodNumber }
 import ../rules/plain { Slot }
 import ../rules/plan { Plan }
-import ../rules/samples { Sketch, barely_short_plan, flat_plan }
+import ../rules/samples { LockedSketch, Sketch, barely_short_plan, flat_plan }
 import ../rules/scenarios { Scenario }
 import ../rules/town { Block }
 import ./gestures { open_plan }
@@ -98,7 +98,8 @@ fn expect_list(tab: BrowserTab, plan: Plan, slots: [Slot]) {
   expect tab.texts(css("tbody tr > *")) == Block.all.flat_map(block => {
     turns = spans(slots, slot => slot.off.has(block))
     why_none = if plan.is_protected[Int(block)] { "Protected" } else { "No outage" }
-    times: Text = if turns.is_empty() { why_none } else { turns.join(", ") }
+    ending = if plan.is_protected[Int(block)] { ", then protected" } else { "" }
+    times: Text = if turns.is_empty() { why_none } else { turns.join(", ") + ending }
     minutes = 30 * slots.count(slot => slot.off.has(block))
     [block.label, block.people.with_commas(), times, "{minutes}"]
   })
@@ -146,6 +147,15 @@ test "the page shows every turn and every shortfall of each scenario" {
 
 test "the page shows every turn and every shortfall of a generated plan" (sketch: Sketch) {
   expect_whole_day(sketch.plan())
+}
+
+test "the page shows the whole of a day that has been replanned" (
+  locked: LockedSketch,
+  number: PeriodNumber,
+) {
+  plan = locked.plan()
+  expect_whole_day(plan)
+  expect_moment(open_plan(plan), number, plain.first_day(plan)[number])
 }
 
 test "a day with no supply is marked from its first period to its last" {

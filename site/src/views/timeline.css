@@ -45,10 +45,14 @@ button:hover :global(svg), .protected button, .protected button :global(svg) { c
 
 .note {
   position: absolute;
-  left: 0.5rem;
+  inset-inline: 0;
+  overflow: hidden;
   color: #6ee7b7b0;
   font-size: 0.6875rem;
   line-height: 1.125rem;
+  text-indent: 0.625rem;
+  text-overflow: ellipsis;
+  white-space: nowrap;
 }
 
 .turn {

@@ -2,7 +2,7 @@
 import icons { Icon }
 import ../desk
 import ../moment
-import ../rules/clock { period_count }
+import ../rules/clock { hour_of, period_count }
 import ../rules/town { Block }
 import ../rules/turns { Run }
 import ../words
@@ -37,6 +37,7 @@ pub view Timeline() {
 
 view Row(block: Block) {
   live is_protected = desk.plan.is_protected[Int(block)]
+  live runs = turns.of_block(desk.timetable, block)
   live minutes = desk.timetable.closing[Int(block)].minutes_off
 
   <div class="lane" id="row-{block.name}" class.protected={@is_protected}>
@@ -50,8 +51,14 @@ view Row(block: Block) {
       {block.label}
     </button>
     <div class="track">
-      if @is_protected { <span class="note">"Protected, so never switched off"</span> }
-      for run in turns.of_block(desk.timetable, block) key run.from { <Turn run={run}/> }
+      for run in @runs key run.from { <Turn run={run}/> }
+      if @is_protected {
+        if @runs.last() is some(last) {
+          <span class="note" style.left="{share_of_day(last.to)}%">"Then protected"</span>
+        } else {
+          <span class="note">"Protected, so never switched off"</span>
+        }
+      }
     </div>
     <span class="minutes">"{@minutes}" <span class="sr-only">" minutes off"</span></span>
   </div>
@@ -60,7 +67,7 @@ view Row(block: Block) {
 view Turn(run: Run) {
   <div
     class="turn"
-    class.surges={desk.plan.terms.surge > 0 and run.to < period_count}
+    class.surges={run.to < period_count and desk.plan.policy_at(hour_of(run.to)).terms.surge > 0}
     style.left="{share_of_day(run.from)}%"
     style.width="{share_of_day(run.to - run.from)}%"
   >
