@@ -35,6 +35,22 @@ span {
   pointer-events: none;
 }
 
+.locked-hours {
+  position: absolute;
+  inset: 0 auto 0 0;
+  border-right: 2px dashed #c9d3e6;
+  background: repeating-linear-gradient(45deg, #c9d3e626 0 1px, transparent 1px 7px);
+  color: #c9d3e6;
+  pointer-events: none;
+}
+
+.locked-hours :global(svg) {
+  position: absolute;
+  inset: 0.15rem 0.15rem auto auto;
+  width: min(0.8rem, 100%);
+  height: 0.8rem;
+}
+
 @media (width < 44rem) {
   .hours span:nth-child(even) { display: none }
 }

@@ -1,6 +1,8 @@
 // The scales that the charts and the timetable share.
+import icons { Icon }
+import ../desk
 import ../moment
-import ../rules/clock { PeriodNumber, period_count }
+import ../rules/clock { PeriodNumber, first_period_of, period_count }
 import ../words
 
 // How much of a lane's width these periods take, as a percentage.
@@ -18,6 +20,15 @@ pub view Cursor() {
     style.left="{share_of_day(moment.number)}%"
     style.width="{share_of_day(1)}%"
   ></div>
+}
+
+// Hatching over a lane's locked hours, with a padlock where they end.
+pub view LockedHours() {
+  live periods = first_period_of(desk.plan.first_open_hour())
+
+  if @periods > 0 {
+    <div class="locked-hours" style.width="{share_of_day(@periods)}%"><Icon name={icons.lock}/></div>
+  }
 }
 
 pub view HourScale() {

@@ -17,6 +17,14 @@
   translate: -50% 50%;
 }
 
+/* A locked level has a small square in place of a dot to drag. */
+.handle.locked {
+  width: 0.3125rem;
+  height: 0.3125rem;
+  border-radius: 0;
+  background: var(--tone);
+}
+
 .handle:is(.held, :focus-visible) {
   z-index: 2;
   outline: 4px solid color-mix(in srgb, var(--tone) 35%, transparent);

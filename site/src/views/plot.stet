@@ -5,7 +5,7 @@ import ../rules/clock { Hour, hour_count, hour_of, period_count }
 import ../rules/curve { Curve }
 import ../rules/stroke { Point, Stroke, nearest, step_mw }
 import ../words
-import ./axes { Cursor, PowerScale, period_at, share_of_day }
+import ./axes { Cursor, LockedHours, PowerScale, period_at, share_of_day }
 import ./steps
 
 // How close a press has to be to a curve to pick it up, in pixels.
@@ -95,6 +95,7 @@ pub view Plot(
         }
       </g>
     </svg>
+    <LockedHours/>
     for curve in curves {
       for hour in 0..hour_count {
         <Handle curve={curve} hour={hour} top={top} is_held={@held == curve}/>
@@ -108,6 +109,7 @@ fn handle_id(curve: Curve, hour: Int) -> HtmlName { "handle-{curve.name}-{hour}"
 // Tab stops once on each curve, at the hour that the page is looking at.
 view Handle(curve: Curve, hour: Hour, top: Int, is_held: Bool) {
   live level = curve.level(desk.plan, hour)
+  live is_locked = desk.plan.is_locked(hour)
 
   fn press_key(event: KeyEvent) {
     match event.key {
@@ -127,6 +129,7 @@ view Handle(curve: Curve, hour: Hour, top: Int, is_held: Bool) {
     id={handle_id(curve, hour)}
     class="handle {curve.name}"
     class.held={is_held and hour == moment.hour}
+    class.locked={@is_locked}
     role="slider"
     tabindex={if hour == moment.hour { 0 } else { -1 }}
     aria-label="{curve.label} at {words.hour(hour)}"
@@ -134,7 +137,8 @@ view Handle(curve: Curve, hour: Hour, top: Int, is_held: Bool) {
     aria-valuemin="0"
     aria-valuemax={curve.limit}
     aria-valuenow={@level}
-    aria-valuetext="{@level} MW"
+    aria-valuetext="{@level} MW{if @is_locked { ", locked" } else { "" }}"
+    aria-readonly={@is_locked}
     style.left="{share_of_day(hour * 2 + 1)}%"
     style.bottom="{F64(@level * 100) / F64(top)}%"
     on.focus={moment.go_to_hour(hour)}

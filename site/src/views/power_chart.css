@@ -19,3 +19,9 @@ rect.short {
 rect.release { fill-opacity: 0.7 }
 
 .curve.release { stroke-width: 1.5 }
+
+.legend .locked::before {
+  border-right: 2px dashed #c9d3e6;
+  border-radius: 0;
+  background: repeating-linear-gradient(45deg, #c9d3e680 0 1px, transparent 1px 4px);
+}

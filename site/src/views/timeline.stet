@@ -6,7 +6,7 @@ import ../rules/clock { hour_of, period_count }
 import ../rules/town { Block }
 import ../rules/turns { Run }
 import ../words
-import ./axes { Cursor, HourScale, period_at, share_of_day }
+import ./axes { Cursor, HourScale, LockedHours, period_at, share_of_day }
 
 pub view Timeline() {
   <p class="captions">
@@ -18,6 +18,7 @@ pub view Timeline() {
   <div class="timeline">
     for block in Block.all { <Row block={block}/> }
     <div class="overlay" role="presentation" on.click={moment.go_to(period_at(event))}>
+      <LockedHours/>
       <Cursor/>
       for run in turns.shortfalls(desk.timetable) key run.from {
         <div

@@ -1,5 +1,6 @@
 import test_tabs { BoundingBox, BrowserTab, css, open_tab }
 import ../rules/town { Block }
+import ./gestures { lock_before }
 
 with test_tabs
 
@@ -142,4 +143,23 @@ test "on any screen, the times that a turn shows aren't cut off" {
       expect not tab.overflows_horizontally(css(".turn span", text: times))
     }
   }
+}
+
+test "the locked hours are hatched in every chart and the timeline, and have a padlock" {
+  tab = open_tab("/")
+  tab.resize(each(1366, 320), 900)
+  lock_before(tab, 0)
+  expect tab.count(css(".locked-hours, .locked")) == 0
+  lock_before(tab, 14)
+  for lane in ["#power", "#water", ".worths", ".overlay"] {
+    expect drawn_periods(tab, "{lane} .locked-hours", lane: lane) == [(0, 28)]
+    expect tab.is_visible(css("{lane} .locked-hours svg"))
+  }
+
+  expect tab.texts(css(".legend .locked")) == ["Locked"]
+    and tab.count(css(".handle.locked")) == 3 * 14
+  expect [13, 14].map(hour => tab.attribute("Supply at {hour}:00", "aria-valuetext") else "")
+    == ["580 MW, locked", "560 MW"]
+  expect not tab.overflows_horizontally(css("html"))
+    and not tab.overflows_horizontally(css(".lock-bar"))
 }

@@ -6,6 +6,7 @@ import ../moment
 import ../rules/clock { hour_count, period_minutes }
 import ../rules/worth { Worth }
 import ../words
+import ./axes { LockedHours }
 
 pub view WorthChart() {
   live amounts = (advice.released + advice.next_lots).map(worth => worth.spared)
@@ -22,6 +23,7 @@ pub view WorthChart() {
       </ul>
     </header>
     <div class="plot worths">
+      <LockedHours/>
       for hour in 0..hour_count {
         lot = advice.next_lots[hour]
         <button
