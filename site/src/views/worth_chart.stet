@@ -3,7 +3,7 @@ import icons { Icon }
 import ../advice
 import ../desk
 import ../moment
-import ../rules/clock { hour_count, period_minutes }
+import ../rules/clock { first_period_of, hour_count, period_minutes }
 import ../rules/worth { Worth }
 import ../words
 import ./axes { LockedHours }
@@ -36,13 +36,15 @@ pub view WorthChart() {
           data-tip={describe(advice.released[hour], lot)}
           on.click={advice.release(lot)}
         >
-          <Bar
-            kind="release"
-            spared={advice.released[hour].spared}
-            lowest={@lowest}
-            highest={@highest}
-          />
-          <Bar kind="next" spared={lot.spared} lowest={@lowest} highest={@highest}/>
+          if not desk.plan.is_locked(hour) {
+            <Bar
+              kind="release"
+              spared={advice.released[hour].spared}
+              lowest={@lowest}
+              highest={@highest}
+            />
+            <Bar kind="next" spared={lot.spared} lowest={@lowest} highest={@highest}/>
+          }
           if lot.worsens_to is not none { <b class="worsens">"!"</b> }
         </button>
       }
@@ -70,6 +72,7 @@ fn effect(spared: Int) -> Text {
 
 fn describe(released: Worth, lot: Worth) -> Text {
   var text = "{words.hour(lot.hour)}."
+  if desk.plan.is_locked(lot.hour) { return "{text} This hour is locked." }
   if released.mwh > 0 {
     text.add(" Its {released.mwh} MWh {effect(released.spared)}.")
   }
@@ -82,6 +85,23 @@ fn describe(released: Worth, lot: Worth) -> Text {
 }
 
 pub view Advice() {
+  live first_open = desk.plan.first_open_hour()
+  live locked_mwh = desk.plan.reservoir.released_before(@first_open)
+  live open_mwh = desk.plan.reservoir.released() - @locked_mwh
+  live is_rest_covered = desk.timetable.periods[first_period_of(@first_open)..].all(
+    period => not period.is_off.has(true) and not period.is_short()
+  )
+
+  // Locked water isn't judged, and may well have done more.
+  live judged = if @locked_mwh > 0 {
+    "the water that's released in open hours"
+  } else {
+    "the water that's released"
+  }
+
+  live has_several_hours = @first_open < hour_count - 1
+  live hint = if @has_several_hours { " Try drawing several hours." } else { "" }
+
   <div class="advice">
     <Icon name={icons.droplets}/>
     <div>
@@ -90,27 +110,31 @@ pub view Advice() {
           <b>"{words.hour(best.hour)} is the best hour for more water."</b>
           " Adding {best.mwh} MWh {effect(best.spared)}."
         } else if advice.next_lots.any(lot => lot.spared > 0) {
-          <b>"Every hour that would spare anyone worsens the shortfall."</b>
-          " Try drawing several hours."
+          <b>"Every hour that would spare anyone worsens the shortfall."</b> {@hint}
         } else if desk.toll.person_hours() == 0 {
           <b>"Nobody loses power,"</b> " so no more water is needed."
+        } else if @is_rest_covered {
+          <b>"Nobody loses power in the open hours,"</b> " so no more water is needed."
         } else if desk.plan.reservoir.stored == 0 {
           <b>"The reservoir is empty."</b> " Raise the stored water to fill it."
         } else if desk.plan.reservoir.left() == 0 {
-          <b>"No water is left."</b> " Lower one hour to raise another."
+          <b>"No water is left."</b>
+          if @open_mwh > 0 and @has_several_hours { " Lower one hour to raise another." }
         } else {
-          <b>"No single lot of water would spare anyone."</b> " Try drawing several hours."
+          <b>"No single lot of water would spare anyone."</b> {@hint}
         }
       </p>
       <p id="best-released" class="muted">
         if advice.best_released is some(best) {
-          "Of the water that's released, {words.hour(best.hour)} does the most. It {effect(best.spared)}."
+          "Of {@judged}, {words.hour(best.hour)} does the most. It {effect(best.spared)}."
         } else if desk.plan.reservoir.stored == 0 {
           "None is released."
         } else if desk.plan.reservoir.released() == 0 {
           "None is released yet. Draw on the water chart, or press a bar."
+        } else if @open_mwh == 0 {
+          "All the water that's released is in locked hours."
         } else {
-          "No one hour of the water that's released spares anyone."
+          "No one hour of {@judged} spares anyone."
         }
       </p>
     </div>

@@ -1,9 +1,10 @@
 import test_tabs { BrowserTab, css, open_tab, role, wait }
+import ../rules/lock
 import ../rules/plan { Plan }
 import ../rules/samples { flat_plan }
 import ../rules/scenarios { Scenario }
 import ../rules/town { Block }
-import ./gestures { levels, open_plan }
+import ./gestures { levels, lock_before, open_locked, open_plan, pick }
 
 with test_tabs
 
@@ -291,4 +292,81 @@ test "whatever is being typed, taking the advice does what it would after Enter"
   if tabs[0].is_enabled("Release it") { tabs[0].click("Release it") }
   tabs[1].fire_event("Release it", "click")
   expect tabs[1].stored(:local, "blackout-turns") == tabs[0].stored(:local, "blackout-turns")
+}
+
+fn advice_of(tab: BrowserTab) -> List<Text> { tab.texts(css("#best-next, #best-released")) }
+
+test "a drought that's locked gets no water before the lock" {
+  tab = open_scenario("Drought")
+  lock_before(tab, 14)
+  expect advice_of(tab)[0]
+    == "16:00 is the best hour for more water. Adding 40 MWh spares 69,000 person-hours."
+  expect tip(tab, 0) == "00:00. This hour is locked."
+  tab.point_at(css("#worth-0"), 10.0, 10.0)
+  tab.pointer_down()
+  tab.pointer_up()
+  expect tab.texts(css("#water-left, .reading"))
+    == ["120 of 120 MWh left", "00:00. This hour is locked."]
+
+  before = morning(tab)
+  tab.click("Spend it for me")
+  wait(2s)
+  expect levels(tab, "release", hours_where(hour => hour < 14)).sum() == 0
+  expect levels(tab, "release", hours_where(hour => hour >= 14)).sum() > 0
+  expect morning(tab) == before
+}
+
+// Who's off in each half hour before 14:00.
+fn morning(tab: BrowserTab) -> List<Text> {
+  var off = List<Text>()
+  for number in 0..28 {
+    tab.type("Time of day", "{number}")
+    off.push(tab.texts(css(".is-dark b")).join(", "))
+  }
+
+  off
+}
+
+test "a locked hour has no bars or mark, even if it has water" {
+  tab = open_locked(16)
+  expect marked_hours(tab) == []
+  expect hours_where(hour => tab.count(css("#worth-{hour} > *")) == 0)
+    == hours_where(hour => hour < 16)
+  pick(tab, 8)
+  expect tab.texts(css(".reading")) == ["08:00. This hour is locked."]
+  expect tip(tab, 8) == "08:00. This hour is locked."
+}
+
+// The 60 MWh at 17:00 does the most of all.
+test "the advice doesn't speak for the locked water, or ask for it back" {
+  tab = open_locked(18)
+  expect advice_of(tab)[1]
+    == "Of the water that's released in open hours, 19:00 does the most. It spares 40,020 person-hours."
+  tab.click("Unlock")
+  lock_before(tab, 14)
+  tab.type("Stored water", "240")
+  expect advice_of(tab)[0] == "No water is left. Lower one hour to raise another."
+  tab.type("Stored water", "0")
+  expect advice_of(tab)
+    == ["No water is left.", "All the water that's released is in locked hours."]
+}
+
+test "when every outage has passed, no more water is needed" {
+  var plan = flat_plan(500, stored: 100).with_release(3, 10).with_release(20, 10)
+  plan.supply[3] = 400
+  expect advice_of(open_plan(lock.before(plan, 4))) == [
+    "Nobody loses power in the open hours, so no more water is needed.",
+    "No one hour of the water that's released in open hours spares anyone.",
+  ]
+}
+
+test "with a lock, the advice only asks for what can be done" {
+  (stored, hour) = (each(5, 10), each(4, 23))
+  var plan = flat_plan(300, stored: stored).with_release(each(3, 23), 5)
+  plan.supply[23] = 305
+  plan = lock.before(plan, hour)
+  text = advice_of(open_plan(plan)).join(" ")
+  expect text.contains("Lower one hour")
+    == (stored == 5 and hour == 4 and plan.reservoir.releases[23] > 0)
+  if hour == 23 { expect not text.contains("several hours") }
 }
