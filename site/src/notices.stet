@@ -1,6 +1,7 @@
 // The timetable in words, to look a block up in or to take away as a spreadsheet.
 import csv
 import fields
+import ./rules/changes { Change }
 import ./rules/plan { Plan }
 import ./rules/timetable { Timetable }
 import ./rules/town { Block }
@@ -29,6 +30,28 @@ pub fn all(plan: Plan, timetable: Timetable) -> List<Notice> {
       minutes: runs.sum(run => run.minutes()),
     }
   })
+}
+
+// What a block has to be told, now that its times have changed.
+pub data Correction { block: Text, people: Int, newly_off: Text, no_longer_off: Text }
+pub Correction is fields.Fields
+
+pub fn Correction.new(change: Change) -> Correction {
+  Correction {
+    block: change.block.label,
+    people: change.block.people,
+    newly_off: words.spans(change.newly_off),
+    no_longer_off: words.spans(change.no_longer_off),
+  }
+}
+
+pub fn summary(corrections: [Correction]) -> Text {
+  people = corrections.sum(correction => correction.people).with_commas()
+  match corrections.size {
+    0 => "No times have changed."
+    1 => "1 block, with {people} people, has new times."
+    else => "{corrections.size} blocks, with {people} people, have new times."
+  }
 }
 
 // There's a row for each turn and for each period that falls short, in the order that they start.

@@ -82,11 +82,13 @@ pub fn LockedSketch.replans(self) -> List<Replan> {
   replans.sorted_by(replan => replan.hour)
 }
 
-pub fn LockedSketch.plan(self) -> Plan {
+pub fn LockedSketch.before_last_lock(self) -> Plan {
   var plan = @sketch.plan()
-  for replan in @replans() { plan = replan.applied_to(plan) }
+  for replan in @replans()[..@others.size] { plan = replan.applied_to(plan) }
   plan
 }
+
+pub fn LockedSketch.plan(self) -> Plan { @replans()[@others.size].applied_to(@before_last_lock()) }
 
 // A timetable in the plain scheduler's form.
 pub fn slots_of(timetable: Timetable) -> List<Slot> {

@@ -9,12 +9,12 @@ pub data Run { from: Int, to: Int }
 pub fn Run.minutes(self) -> Int { (@to - @from) * period_minutes }
 
 // Whether the runs are in order, lie within this many periods, and have a gap after each.
-spec fn are_apart(found: [Run], count: Int) -> Bool {
+pub spec fn are_apart(found: [Run], count: Int) -> Bool {
   (every run in found { 0 <= run.from < run.to <= count })
     and every index in 1..found.size { found[index - 1].to < found[index].from }
 }
 
-spec fn covers(found: [Run], period: Int) -> Bool {
+pub spec fn covers(found: [Run], period: Int) -> Bool {
   any run in found { run.from <= period < run.to }
 }
 

@@ -26,6 +26,11 @@ p {
   font-size: 0.8125rem;
 }
 
+#changes {
+  margin-bottom: 0.5rem;
+  color: var(--foreground);
+}
+
 /* A line never breaks in the middle of a turn's times. */
 .unbroken { white-space: nowrap }
 

@@ -1,11 +1,13 @@
-// The outage timetable's card, which shows it as a timeline or as a list.
+// The outage timetable's card, which shows it as a timeline, as a list, or as what has changed.
 import browser
 import icons { Icon }
 import extra/data_table
 import widgets/tabs
 import ../desk
-import ../notices
+import ../notices { Correction }
+import ../rules/changes
 import ../rules/clock { first_period_of }
+import ../rules/plan { Lock }
 import ../rules/turns
 import ../words
 import ./timeline { Timeline }
@@ -13,6 +15,7 @@ import ./timeline { Timeline }
 table Form | label: Str {
   timeline | "Timeline"
   list     | "List"
+  changes  | "Changes"
 }
 
 pub view Outages() {
@@ -43,6 +46,11 @@ pub view Outages() {
       match @shown {
         :timeline => <Timeline/>
         :list => <NoticeList/>
+        :changes => if desk.plan.lock is some(lock) {
+          <ChangeList lock={lock}/>
+        } else {
+          <p id="changes">"Lock the timetable to see what changes."</p>
+        }
       }
     </tabs.Panel>
     <Shortfalls/>
@@ -67,13 +75,39 @@ view NoticeList() {
     view cell(notice, field) {
       match field {
         "people" => "{notice.people.with_commas()}"
-        "times" => for part in notice.times.split(' ').list() {
-          <span class="unbroken">{part}</span> " "
-        }
+        "times" => <Times text={notice.times}/>
         else => "{@table.cell_text(notice, field)}"
       }
     }
   </data_table.Table>
+}
+
+view ChangeList(lock: Lock) {
+  live corrections = changes.since(lock, desk.timetable).map(change => Correction(change))
+  live columns = [
+    data_table.column("block", "Block"),
+    data_table.column("people", "People"),
+    data_table.column("newly_off", "Newly off", cell_class: "wrap"),
+    data_table.column("no_longer_off", "No longer off", cell_class: "wrap"),
+  ]
+  live table = data_table.table(@corrections, correction => correction.block, @columns)
+
+  <p id="changes" role="status">{notices.summary(@corrections)}</p>
+  if not @corrections.is_empty() {
+    <data_table.Table table={@table} label="Changes by block">
+      view cell(correction, field) {
+        match field {
+          "block" => "{correction.block}"
+          "people" => "{correction.people.with_commas()}"
+          else => <Times text={@table.cell_text(correction, field)}/>
+        }
+      }
+    </data_table.Table>
+  }
+}
+
+view Times(text: Str) {
+  for part in text.split(' ').list() { <span class="unbroken">{part}</span> " " }
 }
 
 view Shortfalls() {

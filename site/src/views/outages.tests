@@ -1,5 +1,5 @@
-import test_tabs { css, open_tab }
-import ./gestures { lock_before, open_locked }
+import test_tabs { BrowserTab, css, open_tab }
+import ./gestures { lock_before, open_locked, set_supply }
 
 with test_tabs
 
@@ -59,4 +59,78 @@ test "a shortfall that's all in locked hours is still named, with nothing to try
   lock_before(tab, 20)
   expect tab.texts(css("#shortfalls"))
     == ["Still short 19:00–19:30, with every eligible block off."]
+}
+
+fn summary(tab: BrowserTab) -> Text { tab.texts(css("#changes"))[0] }
+
+fn rows(tab: BrowserTab) -> List<List<Text>> {
+  tab.texts(css("tbody tr > *")).chunks(4).map(cells => cells.map(cell => copy cell))
+}
+
+fn row_of(tab: BrowserTab, block: Str) -> List<Text>? {
+  rows(tab).first_where(row => row[0] == block)
+}
+
+test "the changes are those since the latest lock, and outlast a reload" {
+  tab = open_tab("/")
+  tab.click("Changes")
+  expect summary(tab) == "Lock the timetable to see what changes."
+  tab.type("Time of day", "29")
+  tab.click("Lock before 14:00")
+  expect tab.texts(css("#dark, #changes")) == ["1,454,500", "No times have changed."]
+
+  set_supply(tab, 22, 400)
+  expected: List<List<Text>> = [
+    ["Eastfield", "28,000", "22:00–23:00", ""],
+    ["Foundry", "21,000", "22:00–23:00", ""],
+  ]
+  for _ in 0..2 {
+    expect tab.texts(css("#dark, #changes"))
+      == ["1,503,500", "2 blocks, with 49,000 people, have new times."]
+    expect tab.texts(css("th[scope=col]")) == ["Block", "People", "Newly off", "No longer off"]
+    expect rows(tab) == expected
+    tab.reload()
+    tab.click("Changes")
+  }
+
+  lock_before(tab, 14)
+  expect summary(tab) == "No times have changed." and rows(tab) == []
+  tab.click("Undo")
+  expect rows(tab) == expected
+  tab.click("Unlock")
+  expect summary(tab) == "Lock the timetable to see what changes." and rows(tab) == []
+}
+
+test "a generator that trips at the lock gives 13 blocks new times" {
+  tab = open_locked(14)
+  set_supply(tab, 14, 450)
+  tab.click("Changes")
+  expect tab.texts(css("#dark, #at-risk, #shortfalls b"))
+    == ["1,560,000", "16,490 person-hours at risk", "Still short 20:00–20:30,"]
+  expect summary(tab) == "13 blocks, with 417,000 people, have new times."
+  expect row_of(tab, "Midtown")
+    == ["Midtown", "44,000", "14:00–15:00, 18:00–18:30", "16:00–17:00, 19:00–21:00"]
+  expect row_of(tab, "Old Town") == ["Old Town", "35,000", "19:30–21:00", ""]
+  expect row_of(tab, "Saltmarsh") is none
+
+  tab.resize(each(320, 390), 740)
+  expect not tab.overflows_horizontally(css("html"))
+}
+
+test "a block that's protected is no longer off for the rest of its turns" {
+  tab = open_locked(8)
+  tab.click("Protect Hillcrest")
+  tab.click("Changes")
+  expect row_of(tab, "Hillcrest") == ["Hillcrest", "27,000", "", "08:00–09:00, 19:00–21:00"]
+}
+
+test "a lock at midnight is enough to see what changes" {
+  tab = open_tab("/")
+  tab.click("Scenarios")
+  tab.click("Ordinary day")
+  lock_before(tab, 0)
+  set_supply(tab, 0, 350)
+  tab.press_in("Timeline", "end")
+  expect summary(tab) == "1 block, with 27,000 people, has new times."
+  expect rows(tab) == [["Hillcrest", "27,000", "00:00–01:00", ""]]
 }

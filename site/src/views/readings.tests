@@ -26,7 +26,7 @@ fn megawatts(kw: Int) -> Text {
 }
 
 // Each unbroken stretch of the slots that are marked, as in "07:00–09:00".
-fn spans(slots: [Slot], is_marked: fn(Slot) -> Bool) -> List<Text> {
+fn spans<T>(slots: [T], is_marked: fn(T) -> Bool) -> List<Text> {
   var found = List<Text>(), from = 0
   for number, slot in slots {
     if not is_marked(slot) {
@@ -105,6 +105,22 @@ fn expect_list(tab: BrowserTab, plan: Plan, slots: [Slot]) {
   })
 }
 
+fn expect_changes(tab: BrowserTab, told: [Slot], slots: [Slot]) {
+  var cells = List<Text>()
+  for block in Block.all {
+    pairs =
+      List.filled_by(48, number => (told[number].off.has(block), slots[number].off.has(block)))
+    if pairs.all(pair => pair.0 == pair.1) { continue }
+    cells.append([block.label, block.people.with_commas()])
+    for wanted in [(false, true), (true, false)] {
+      cells.push(spans(pairs, pair => pair == wanted).join(", "))
+    }
+  }
+
+  tab.click("Changes")
+  expect tab.texts(css("tbody tr > *")) == cells
+}
+
 fn expect_whole_day(plan: Plan) {
   (tab, slots) = (open_plan(plan), plain.first_day(plan))
   expect_shortfalls(tab, slots)
@@ -155,7 +171,9 @@ test "the page shows the whole of a day that has been replanned" (
 ) {
   plan = locked.plan()
   expect_whole_day(plan)
-  expect_moment(open_plan(plan), number, plain.first_day(plan)[number])
+  (tab, slots) = (open_plan(plan), plain.first_day(plan))
+  expect_moment(tab, number, slots[number])
+  expect_changes(tab, plain.first_day(locked.before_last_lock()), slots)
 }
 
 test "a day with no supply is marked from its first period to its last" {
