@@ -46,6 +46,21 @@ pub view Help(on.close) {
     <p>
       "A “!” under a bar means that more water in that hour would worsen the shortfall: the day would be short for longer, or more person-hours would be at risk. Such an hour is never named as the best, whatever it spares, but you can still press its bar."
     </p>
+    <h3>"Lock the hours that have passed"</h3>
+    <ul>
+      <li>
+        "Pick an hour, and press “Lock before” under the town. The earlier hours are hatched, and keep their demand, supply, water and outages. You can lock again at the same hour or a later one."
+      </li>
+      <li>
+        "New terms and protection apply from the lock, and minutes, turns, rests and the surge carry across it. The store can't go below the water in locked hours, and the advice considers only open ones."
+      </li>
+      <li>
+        "Each lock takes the timetable as it stands to be what the town was told. “Changes” lists the blocks whose times now differ from that."
+      </li>
+      <li>
+        "“Unlock” forgets what was told, and schedules the whole day under the present terms and protection."
+      </li>
+    </ul>
     <shortcuts.Sheet commands={commands.all}/>
     <footer><button class="primary" on.click={on.close()}>"Got it"</button></footer>
   </dialog.Dialog>

@@ -16,3 +16,12 @@ test "the help explains the mark on a bar" with test_tabs {
     "A “!” under a bar means that more water in that hour would worsen the shortfall",
   )
 }
+
+test "the help explains the lock" with test_tabs {
+  tab = open_tab("/")
+  tab.click("How it works")
+  expect tab.is_visible("Lock the hours that have passed")
+  for control in ["“Lock before”", "“Changes”", "“Unlock”"] {
+    expect tab.has_text(css("dialog"), control)
+  }
+}
