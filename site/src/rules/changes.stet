@@ -40,11 +40,19 @@ pub fn since(lock: Lock, timetable: Timetable) -> List<Change> {
 }
 
 fn of_block(block: Block, lock: Lock, timetable: Timetable) -> Change {
+  claim result.block == block and is_exact(result, lock, timetable)
+  claim has_new_times(block, lock, timetable)
+    == (result.newly_off.size > 0 or result.no_longer_off.size > 0)
+
   told = lock.told[Int(block)]
   is_off = timetable.periods.map(period => period.is_off[Int(block)])
   Change {
     block,
-    newly_off: turns.runs(List.filled_by(period_count, number => is_off[number] and not told[number])),
-    no_longer_off: turns.runs(List.filled_by(period_count, number => told[number] and not is_off[number])),
+    newly_off: turns.runs(
+      List.filled_by(period_count, number => is_off[number] and not told[number])
+    ),
+    no_longer_off: turns.runs(
+      List.filled_by(period_count, number => told[number] and not is_off[number])
+    ),
   }
 }

@@ -102,3 +102,12 @@ pub fn Period.new(plan: Plan, number: PeriodNumber, take before: List<Standing>)
   short_kw = max(0, cut.draws_kw.sum() - available)
   Period { number, before, is_off: cut.is_off, draws_kw: cut.draws_kw, short_kw }
 }
+
+// Nothing else in a plan affects a period, given how the blocks stand as it begins.
+pub proof fn follows_from_inputs(a: Plan, b: Plan, number: PeriodNumber, before: List<Standing>) {
+  require before.size == block_count and promises.has_same_inputs(a, b, number)
+  require Period(a, number, before) returns _, Period(b, number, before) returns _
+  claim Period(a, number, before) == Period(b, number, before)
+
+  prove contenders(a, number, before) == contenders(b, number, before)
+}

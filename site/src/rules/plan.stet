@@ -1,6 +1,7 @@
 // Everything that the scheduler chooses. The timetable is worked out from this alone.
 import json { Json }
 import ./clock { Hour, hour_count, period_count }
+import ./curve { keeps_locked_levels }
 import ./reservoir { Reservoir, Stored }
 import ./standing { Standing, Terms }
 import ./town { block_count }
@@ -73,12 +74,14 @@ pub fn Plan.with_release(take self, hour: Hour, wanted: Int) -> Plan {
   }
 
   claim result == Plan { ..old self, reservoir: result.reservoir }
+  claim keeps_locked_levels(result, old self)
 
   if not @is_locked(hour) { @reservoir.set_release(hour, wanted) }
   self
 }
 
 pub fn Plan.resize_store(edit self, wanted: Stored) {
+  claim keeps_locked_levels(self, old self)
   claim self
     == Plan { ..old self, reservoir: (old @reservoir).resized(wanted, from: @first_open_hour()) }
 

@@ -22,6 +22,21 @@ pub spec fn is_protected_in(plan: Plan, number: Int, block: Int) -> Bool {
   plan.is_protected[block]
 }
 
+pub spec fn has_same_policy(a: Plan, b: Plan, number: Int) -> Bool {
+  terms_in(a, number) == terms_in(b, number) and every block in 0..block_count {
+    is_protected_in(a, number, block) == is_protected_in(b, number, block)
+  }
+}
+
+// Whether two plans give a period the same terms, protection and levels.
+pub spec fn has_same_inputs(a: Plan, b: Plan, number: Int) -> Bool {
+  hour = number / 2
+  has_same_policy(a, b, number)
+    and a.demand[hour] == b.demand[hour]
+    and a.supply[hour] == b.supply[hour]
+    and a.reservoir.releases[hour] == b.reservoir.releases[hour]
+}
+
 pub spec fn spares_protected(plan: Plan, period: Period) -> Bool {
   every block in 0..block_count {
     not (is_protected_in(plan, period.number, block) and period.is_off[block])

@@ -32,6 +32,10 @@ pub fn Timetable.new(plan: Plan) -> Timetable {
       and promises.cuts_only_for_need(plan, period)
   }
 
+  claim every number, period in result.periods {
+    Period(plan, number, period.before) returns _ and Period(plan, number, period.before) == period
+  }
+
   claim result.periods[0].before == plan.opening
   claim every number in 1..period_count {
     result.periods[number].before == result.periods[number - 1].after()

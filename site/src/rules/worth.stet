@@ -112,3 +112,9 @@ pub proof fn advice_never_worsens_shortfall(plan: Plan) {
     after.short_periods <= before.short_periods and after.at_risk <= before.at_risk
   }
 }
+
+// Neither line of the advice names an hour that has passed.
+pub proof fn advice_is_for_open_hours(plan: Plan) {
+  claim if best(of_next_lot(plan)) is some(lot) { lot.hour >= plan.first_open_hour() }
+  claim if best(of_released(plan)) is some(lot) { lot.hour >= plan.first_open_hour() }
+}

@@ -27,7 +27,9 @@ pub view LockedHours() {
   live periods = first_period_of(desk.plan.first_open_hour())
 
   if @periods > 0 {
-    <div class="locked-hours" style.width="{share_of_day(@periods)}%"><Icon name={icons.lock}/></div>
+    <div class="locked-hours" style.width="{share_of_day(@periods)}%">
+      <Icon name={icons.lock}/>
+    </div>
   }
 }
 

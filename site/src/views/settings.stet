@@ -16,11 +16,7 @@ pub view Settings() {
       amount={desk.plan.reservoir.stored}
       max={max_stored_mwh}
       step={10}
-      on.slide={
-        if Stored.of(value) is some(mwh) {
-          desk.preview(it => it.resize_store(mwh))
-        }
-      }
+      on.slide={if Stored.of(value) is some(mwh) { desk.preview(it => it.resize_store(mwh)) }}
     />
     <Slider
       label="Restart surge"
