@@ -108,6 +108,4 @@ pub proof fn follows_from_inputs(a: Plan, b: Plan, number: PeriodNumber, before:
   require before.size == block_count and promises.has_same_inputs(a, b, number)
   require Period(a, number, before) returns _, Period(b, number, before) returns _
   claim Period(a, number, before) == Period(b, number, before)
-
-  prove contenders(a, number, before) == contenders(b, number, before)
 }
