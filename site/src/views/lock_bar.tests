@@ -232,3 +232,18 @@ test "unlocking takes the latest terms, and so does the next day, with the day a
   expect tab.texts(css("#row-hillcrest :is(.turn, .minutes)")) == ["16:00–19:00", "360 minutes off"]
   expect tab.texts(css("#dark")) == ["1,556,000"]
 }
+
+// The slider moves in tens, so it comes back to where it was. Measuring it makes this run in
+// Chromium, whose own slider decides whether that's a change.
+test "the keys can take the store down to the locked water, and that's saved" {
+  tab = open_tab("/")
+  tab.resize(1280, 1200)
+  expect tab.bounding_box("Stored water").width > 0.0
+  tab.press_in("Water at 03:00", "up")
+  lock_before(tab, 14)
+  tab.type("Stored water", "90")
+  tab.press_in("Stored water", each("left", "home"))
+  expect tab.texts(css("#water-left")) == ["0 of 85 MWh left"]
+  tab.reload()
+  expect tab.texts(css("#water-left")) == ["0 of 85 MWh left"]
+}
