@@ -3,7 +3,7 @@
 import ./clock { Hour, period_count }
 import ./curve { keeps_locked_levels }
 import ./period { follows_from_inputs }
-import ./plan { Lock, Plan }
+import ./plan { Lock, Plan, Policy }
 import ./promises { has_same_inputs, has_same_policy }
 import ./timetable { Timetable }
 import ./town { block_count }
@@ -31,7 +31,8 @@ pub fn before(plan: Plan, hour: Hour) -> Plan {
     for block in 0..block_count { told[block][number] = period.is_off[block] }
   }
 
-  kept = List.filled_by(hour, earlier => plan.policy_at(earlier))
+  var kept = if plan.lock is some(earlier) { copy earlier.kept } else { List<Policy>() }
+  kept.grow_by(hour - kept.size, Policy { terms: plan.terms, is_protected: plan.is_protected })
   Plan { ..plan, lock: Lock { kept, told } }
 }
 

@@ -79,7 +79,7 @@ test "a lock is saved with its plan" (locked: LockedSketch) {
 
 test "a saved lock that leaves no hour open is refused" {
   plan = before(flat_plan(500), 23)
-  policy = json.encode(plan.policy_at(0))
+  policy = json.encode(Policy { terms: plan.terms, is_protected: plan.is_protected })
   expect from_text(json.encode(plan).replace(`"kept":[`, "\"kept\":[{policy},")) is none
 }
 

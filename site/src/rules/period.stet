@@ -50,11 +50,12 @@ pub fn available_kw(plan: Plan, number: PeriodNumber) -> Int {
 fn contenders(plan: Plan, number: PeriodNumber, before: [Standing]) -> List<Contender> {
   require before.size == block_count
 
-  (demand, policy) = (plan.demand[hour_of(number)], plan.policy_at(hour_of(number)))
+  hour = hour_of(number)
+  terms = plan.terms_at(hour)
   List.filled_by(block_count, block => Contender {
-    status: before[block].status(policy.terms, policy.is_protected[block]),
+    status: before[block].status(terms, plan.protects(hour, block)),
     minutes_off: before[block].minutes_off,
-    draw_kw: draw_kw(Block.all[block], demand, policy.terms.surge, before[block].is_off),
+    draw_kw: draw_kw(Block.all[block], plan.demand[hour], terms.surge, before[block].is_off),
   })
 }
 
@@ -108,4 +109,7 @@ pub proof fn follows_from_inputs(a: Plan, b: Plan, number: PeriodNumber, before:
   require before.size == block_count and promises.has_same_inputs(a, b, number)
   require Period(a, number, before) returns _, Period(b, number, before) returns _
   claim Period(a, number, before) == Period(b, number, before)
+
+  // The plan reaches the cut only through the contenders, and the power that's available.
+  prove contenders(a, number, before) == contenders(b, number, before)
 }
