@@ -31,15 +31,15 @@ The plan is kept in the browser, and the last 1,000 changes can be undone until 
 
 ## The rules
 
-These are **proved** for every plan, and every half hour of its timetable:
+These are **proved** for every plan, and every half hour of its timetable, under the terms and protection that apply to that half hour:
 
 - A protected block is never switched off.
-- The releases never add up to more than the stored energy, and the timetable never counts on more water than that.
+- The releases, locked and open together, never add up to more than the stored energy, and the timetable never counts on more water than that.
 - When a block starts a turn, no eligible block that keeps its power has had fewer minutes off. The minutes are those in the timetable, plus those from earlier days.
 - Turns that have begun go on before new ones start. When they end early, those with the most minutes get their power back first. Ties go off in the order of the list.
 - Those who are next in line are the blocks that could start a turn, with the fewest minutes first. None of them is owed a rest.
 - The cutting stops as soon as the load fits, so the last block to go off couldn't have stayed on, even in a tie.
-- No turn runs over, and no rest is cut short. That holds across midnight too, if both days have the same terms. A block is passed over as resting only when its row shows that it is.
+- No turn runs over, and no rest is cut short. That holds across a lock, and across midnight too if the second day has the terms that the first ended with. A block is passed over as resting only when its row shows that it is.
 - A block with power draws its share of the demand, and a surge too if it was off in the period before.
 - A period counts as short if it lacks even one kilowatt, by just what it lacks, and only when every eligible block is off.
 - Joining periods into turns and shortfalls loses none and adds none.
@@ -47,23 +47,31 @@ These are **proved** for every plan, and every half hour of its timetable:
 
 These are **proved** of changes to the plan, and of the advice:
 
-- The next day keeps the demand, the supply, the terms and the protected blocks. It starts with just the water that was left, none of it released, and with each block's minutes, turn and rest as they stood at midnight.
-- If the store is made too small for the releases, each shrinks in proportion, rounded down to a whole megawatt. Otherwise they stay as they were.
-- Setting a level or dragging a curve changes nothing but that curve. A curve that's moved whole keeps its shape, except where it meets a limit.
-- "Spend it for me" changes only the releases. It never raises the person-hours at risk, and raises those in the dark only to lower those at risk.
-- Each bar is the change in the day's person-hours when that hour's water is taken away, or more is added.
+- The next day keeps the demand, the supply, and the latest terms and protection. It starts unlocked, with just the water that was left, none of it released, and with each block's minutes, turn and rest as they stood at midnight.
+- The store stops at exactly the water in locked hours. If it's made too small for the open hours' releases, each shrinks in proportion to what remains, rounded down to a whole megawatt. Otherwise they stay as they were.
+- Setting a level or dragging a curve changes nothing but that curve. A curve that's moved whole keeps its shape in the open hours, except where it meets a limit.
+- "Spend it for me" changes only the open hours' releases. It never raises the person-hours at risk, and raises those in the dark only to lower those at risk.
+- Each bar is the change in the day's person-hours when that hour's water is taken away, or more is added. A locked hour is never named as the best.
 - An hour is marked exactly when more water there would worsen the shortfall, and comes with the day's figures as they'd then be.
-- The best hour for more water is the unmarked one that spares the most, and the earliest in a tie. There's none only when no unmarked hour spares anyone. Of the water that's already released, the best hour is the one that spares the most.
+- The best hour for more water is the unmarked one that spares the most, and the earliest in a tie. There's none only when no unmarked hour spares anyone. Of the water that's already released in open hours, the best hour is the one that spares the most.
 - Releasing the best hour's water never lengthens the time that's short, and never raises the person-hours at risk. That "Release it" releases just that water is only tested.
+
+These are **proved** of the lock:
+
+- Locking changes no half hour of the timetable, and every hour keeps the terms and protection that it had. What was told is just who's off in that timetable. Locking at an earlier hour changes nothing.
+- Setting a level, dragging a curve, changing the store and the search all leave the lock, and the locked hours' levels, as they were.
+- While those stay, so do each locked half hour's outages, surge and shortfall, whatever else is done to the curves, the terms or the protection.
+- A block that's protected now has power from the lock on.
+- The changes have just the blocks whose times differ from what was told, in the town's order. Each has exactly the half hours that differ, with those that touch joined.
 
 The proofs stop at the files in rules/, and say nothing of a call that panics.
 
 These are **only tested**:
 
-- The sum that explains each period, and that it adds up as it's shown. The timetable and its person-hours are also compared with a slow, plain scheduler on generated plans, and the timetable for three days on end.
-- Everything that's shown, including the marks on short periods and on the bars. Each turn and shortfall is read back from the timeline, the list and the CSV, and compared with that scheduler. Chromium checks a few days' layout, and no test looks at the colors.
+- The sum that explains each period, and that it adds up as it's shown. The timetable and its person-hours are also compared with a slow, plain scheduler on generated plans, and the timetable for three days on end, and through up to five locks.
+- Everything that's shown, including the marks on short periods and on the bars. Each turn and shortfall is read back from the timeline, the list and the CSV, and compared with that scheduler, and so is each row of "Changes". Chromium checks a few days' layout, and no test looks at the colors.
 - That a turn of two hours or more shows its times on a screen of 1366 by 768, and that notices leave the sum's three fields clear on screens from 320 to 1920 pixels wide.
-- That each control changes the right part of the plan, where a drag puts a curve, Undo, saving, two fingers, and two tabs at once.
+- That each control changes the right part of the plan, where a drag puts a curve, "Unlock", Undo, saving, two fingers, and two tabs at once.
 - That "Spend it for me" finds a better curve. It may miss the best of all.
 
 A saved plan is **checked each time it's read**. If it overdraws its reservoir, breaks a limit or has counts that could overflow, it isn't used, and the page opens on the first scenario.
@@ -74,19 +82,21 @@ A saved plan is **checked each time it's read**. If it overdraws its reservoir, 
 - **A rest doesn't give way to a shortfall.** So a period can be marked short while resting blocks have power.
 - **A turn that has begun doesn't give way** to a block with fewer minutes. The fewest minutes decide who starts a turn.
 - **Terms that change on a later day** apply from that day's midnight, even to a turn or a rest that began before it.
+- **A locked half hour's "Next in line"** is as it was then, even if one of those blocks has since been protected. The town's "On until" and "Off until" follow the timetable as it now stands.
+- **The advice under a lock** says "in open hours" where it leaves out locked water or outages, and drops a hint that the lock rules out.
 - **The surge** is a percentage of the block's load, for its first half hour back.
 - **Sparing people** is measured in person-hours over the whole day, by scheduling the day again. So the bars are uneven, and one can be negative.
 - **A shortfall** counts its share of the people who are still connected as at risk. The bars include them, so falling short isn't free, though it can still count for less than switching a whole block off.
 - **More water worsens the shortfall** if it would raise either figure under "Still short": the time, or the person-hours at risk. Such water is never advised, whatever it spares. If no other hour would spare anyone, the advice says so and "Release it" is disabled.
-- **The store's slider** moves in tens, so it rests at the nearest ten to what's carried over.
+- **The store's slider** moves in tens, so it rests at the nearest ten to what's carried over, or to the water in locked hours.
 - **The curves** hold one level for each hour, and each block takes a fixed share of the demand. It's a model to learn from, and not one to run a grid by.
 
 ## The code
 
 | In site/src | What it has |
 |-|-|
-| rules/ | The model, with no vars or views. Start with promises.stet, rotation.stet and timetable.stet. The plain scheduler is plain.tests |
+| rules/ | The model, with no vars or views. Start with promises.stet, rotation.stet, timetable.stet and lock.stet. The plain scheduler is plain.tests |
 | desk.stet, moment.stet, entry.stet, advice.stet | The state: the plan and its history, the time of day, a level that's being typed, and what the water is worth |
 | views/ | A file for each part of the page, beside its styles and its page tests |
 
-It uses Stet's look, icons, data table, undo, tabs, menus, dialog, toasts, tooltips and shortcuts. The timeline isn't a data table, since it's a drawing that has to line up with the charts. The list beside it is one.
+It uses Stet's look, icons, data table, undo, tabs, menus, dialog, toasts, tooltips and shortcuts. The timeline isn't a data table, since it's a drawing that has to line up with the charts. The two lists beside it are.
