@@ -46,6 +46,7 @@ button:hover :global(svg), .protected button, .protected button :global(svg) { c
 .note {
   position: absolute;
   inset-inline: 0;
+  container-type: inline-size;
   overflow: hidden;
   color: #6ee7b7b0;
   font-size: 0.6875rem;
@@ -53,6 +54,11 @@ button:hover :global(svg), .protected button, .protected button :global(svg) { c
   text-indent: 0.625rem;
   text-overflow: ellipsis;
   white-space: nowrap;
+}
+
+/* After a late turn there's no room for the note, and the shield says as much. */
+@container (width < 5.75rem) {
+  .note span { display: block; opacity: 0 }
 }
 
 .turn {

@@ -55,7 +55,9 @@ view Row(block: Block) {
       for run in @runs key run.from { <Turn run={run}/> }
       if @is_protected {
         if @runs.last() is some(last) {
-          <span class="note" style.left="{share_of_day(last.to)}%">"Then protected"</span>
+          <span class="note" style.left="{share_of_day(last.to)}%">
+            <span>"Then protected"</span>
+          </span>
         } else {
           <span class="note">"Protected, so never switched off"</span>
         }
