@@ -8,6 +8,7 @@ It's written in Stet, and runs in the browser with no server. Stet's pages are e
 
 - **Drag a dot** on a curve, or sweep sideways to redraw several hours. Shift moves the whole curve, as far as the store allows for the water. With the keys, Tab to a curve and use the arrows.
 - **Draw on the water chart** to release the reservoir. The bars under it show what each hour's water spares, and what 40 MWh more would, and the hour that's picked has its figures written out. A "!" marks an hour where more water would worsen the shortfall, and its bar can still be pressed. "Release it" takes the best of the unmarked hours, and "Spend it for me" searches for a better curve.
+- **"Earlier" and "Later"** move each release by an hour, even if the day gets worse. Water doesn't leave the day, so "Earlier" is disabled while there's water at 00:00, "Later" while there's water at 23:00, and both while none is released. A press that disables its own button hands the focus to the other.
 - **Press a block's name** in the timetable to protect it. The sliders set the store, the surge, the longest turn and the rest after one.
 - **Pick a time, or play the day,** to see the town's lights and the sum for that half hour.
 - **"Next day"** carries over each block's minutes and the water that's left. The timetable can be read as a list, or downloaded as CSV.
@@ -25,6 +26,7 @@ The plan is kept in the browser, and the last 1,000 changes can be undone until 
 - **A locked hour doesn't change.** It keeps its demand, supply and water, and the terms and protection that it had. So it keeps who's off, its surge and its shortfall.
 - **New terms and protection apply from the lock.** Minutes, turns, rests and the surge carry across it as they do across midnight. A block that's protected later keeps its earlier outages.
 - **The store** stops at the water in locked hours. If the open hours' releases no longer fit, they alone shrink.
+- **"Earlier" and "Later"** move only the open hours' water, and never into a locked hour. So "Earlier" is disabled while there's water in the first open hour, and both are while the open hours have none.
 - **The advice and the search** consider only open hours. The totals and the CSV cover the whole day.
 - **"Changes"** lists each block whose times differ from what was told, with just the half hours that differ.
 - **The lock is part of the plan,** so it's saved and can be undone. A scenario and the next day start unlocked.
