@@ -2,7 +2,7 @@ import json
 import ./curve { Curve }
 import ./plain { Scheduler, Slot }
 import ./plan { from_text }
-import ./reservoir { Stored }
+import ./reservoir { Direction, Stored }
 import ./samples { LockedSketch, Replan, flat_plan, slots_of }
 import ./search { Search }
 import ./standing { Terms }
@@ -87,6 +87,7 @@ type Edit =
   | set(Curve, hour: Hour, mw: i16)
   | release(hour: Hour, mw: u8)
   | drag(Curve, from: Hour, to: Hour, mw: i16, is_whole: Bool)
+  | move(Direction)
   | store(Stored)
   | replan(Replan)
   | search
@@ -102,6 +103,7 @@ fn edited(take plan: Plan, change: Edit) -> Plan {
       stroke.move_to(Point { hour: to, mw })
       plan = stroke.plan
     }
+    :move(direction) => plan = plan.with_water_moved(direction)
     :store(mwh) => plan.resize_store(mwh)
     :replan(replan) => plan = replan.applied_to(plan)
     :search => {

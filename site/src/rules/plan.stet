@@ -2,7 +2,7 @@
 import json { Json }
 import ./clock { Hour, hour_count, period_count }
 import ./curve { keeps_locked_levels }
-import ./reservoir { Reservoir, Stored }
+import ./reservoir { Direction, Reservoir, Stored }
 import ./standing { Standing, Terms }
 import ./town { block_count }
 
@@ -90,4 +90,18 @@ pub fn Plan.resize_store(edit self, wanted: Stored) {
     == Plan { ..old self, reservoir: (old @reservoir).resized(wanted, from: @first_open_hour()) }
 
   @reservoir = @reservoir.resized(wanted, from: @first_open_hour())
+}
+
+pub fn Plan.can_move_water(self, direction: Direction) -> Bool {
+  @reservoir.can_move(direction, from: @first_open_hour())
+}
+
+// The water in locked hours has gone, so it stays where it is, and no more joins it.
+pub fn Plan.with_water_moved(self, direction: Direction) -> Plan {
+  claim result == Plan { ..self, reservoir: @reservoir.moved(direction, from: @first_open_hour()) }
+  claim keeps_locked_levels(result, self)
+  claim result.reservoir.released() == @reservoir.released()
+    and result.reservoir.left() == @reservoir.left()
+
+  Plan { ..self, reservoir: @reservoir.moved(direction, from: @first_open_hour()) }
 }

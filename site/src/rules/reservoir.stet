@@ -9,6 +9,15 @@ pub const turbine_mw = 120
 pub type Stored = Int where 0 <= it <= max_stored_mwh
 pub type Release = Int where 0 <= it <= turbine_mw
 
+pub table Direction | label: Str | hours: Int {
+  earlier           | "Earlier"  | -1
+  later             | "Later"    | 1
+}
+
+pub fn Direction.opposite(self) -> Direction {
+  if self == :earlier { :later } else { :earlier }
+}
+
 // No other file can write these fields, so no handler can overdraw a reservoir.
 pub type Reservoir { pub readonly stored: Stored, pub readonly releases: [Release; hour_count] }
   claim @releases.sum() <= @stored
@@ -62,6 +71,41 @@ pub fn Reservoir.lifted(self, wanted: Int, from: Hour = 0) -> Reservoir {
   }
 
   panic("releasing nothing more fits in any store")
+}
+
+// Whether there's water from one hour on, and an hour's move would keep all of it in those hours.
+pub fn Reservoir.can_move(self, direction: Direction, from: Hour) -> Bool {
+  claim result
+    == ((any hour in from..hour_count { @releases[hour] > 0 }) and every hour in from..hour_count {
+      if @releases[hour] > 0 { from <= hour + direction.hours < hour_count }
+    })
+
+  edge = if direction == :earlier { from } else { hour_count - 1 }
+  @releases[edge] == 0 and @releases[from..].any(release => release > 0)
+}
+
+// Moves the releases from one hour on by an hour, if they can all go.
+pub fn Reservoir.moved(self, direction: Direction, from: Hour) -> Reservoir {
+  claim result.stored == @stored and result.released() == @released()
+  claim every hour in 0..from { result.releases[hour] == @releases[hour] }
+  claim if not @can_move(direction, from) { result == self }
+  claim if @can_move(direction, from) {
+    every hour in from..hour_count {
+      source = if direction == :later { hour - 1 } else { hour + 1 }
+      result.releases[hour] == if from <= source < hour_count { @releases[source] } else { 0 }
+    }
+  }
+
+  if not @can_move(direction, from) { return self }
+
+  // The empty hour at the edge is passed along to the other end.
+  var releases = copy @releases
+  match direction {
+    :earlier => for hour in from + 1..hour_count { releases.swap(hour - 1, hour) }
+    :later => for hour in reverse from + 1..hour_count { releases.swap(hour - 1, hour) }
+  }
+
+  Reservoir { stored: @stored, releases }
 }
 
 // The releases before `from` stay, so the store stops at their sum. If the others no longer fit in
