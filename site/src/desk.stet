@@ -6,6 +6,7 @@ import ./rules/clock { Hour }
 import ./rules/curve { Curve }
 import ./rules/lock
 import ./rules/plan { Plan, from_text }
+import ./rules/reservoir { Direction }
 import ./rules/scenarios { Scenario }
 import ./rules/search { Search }
 import ./rules/stroke { Point, Stroke }
@@ -138,6 +139,8 @@ pub fn lock_before(hour: Hour) { change(it => it = lock.before(it, hour)) }
 pub fn unlock() { change(it => it.lock = none) }
 
 pub fn set_level(curve: Curve, hour: Hour, mw: Int) { change(it => curve.set(edit it, hour, mw)) }
+
+pub fn move_water(direction: Direction) { change(it => it = it.with_water_moved(direction)) }
 
 pub fn toggle_protection(block: Block) {
   change(it => it.is_protected[Int(block)] = not it.is_protected[Int(block)])

@@ -1,6 +1,6 @@
 .lane { margin-top: 0.5rem }
 
-.water { height: clamp(5rem, 9vh, 9rem) }
+.water { min-height: clamp(5rem, 9vh, 9rem) }
 
 .flow-area {
   fill: var(--water);
@@ -49,9 +49,18 @@ b {
 
 .spent b { color: var(--surge) }
 
+.moves {
+  display: flex;
+  gap: 0.25rem;
+  margin-top: 0.4rem;
+}
+
+.moves button { padding-inline: 0.55rem }
+
 @media (width < 44rem) {
   header {
     display: flex;
+    flex-wrap: wrap;
     align-items: center;
     justify-content: space-between;
   }
@@ -59,4 +68,8 @@ b {
   .tank { height: 1.75rem }
   p { width: auto }
   b { display: inline }
+
+  /* The buttons have a line to themselves, so they stay put as the gauge's figures change. */
+  .moves { width: 100% }
+  .moves button { flex: 1 }
 }

@@ -1,7 +1,9 @@
-// The curve that releases the stored water, beside what's left in the reservoir.
+// The curve that releases the stored water, beside what's left in the reservoir and the buttons
+// that move it.
 import ../desk
+import ../entry
 import ../rules/curve { Curve }
-import ../rules/reservoir { turbine_mw }
+import ../rules/reservoir { Direction, turbine_mw }
 import ./plot { Plot }
 import ./steps
 
@@ -10,6 +12,9 @@ pub view WaterChart() {
     <header>
       <h2>"Water " <small>"MW"</small></h2>
       <Gauge/>
+      <div class="moves">
+        for direction in Direction.all { <MoveButton direction={direction}/> }
+      </div>
     </header>
     <Plot id="water" class="water" curves={[:release]} top={turbine_mw} grid={60} is_canvas={true}>
       <path class="flow-area" d={steps.area(Curve.release.levels(desk.plan))}/>
@@ -25,4 +30,27 @@ view Gauge() {
     <div class="tank"><div style.height="{@left * 100 / max(@stored, 1)}%"></div></div>
     <p id="water-left"><b>"{@left}"</b> " of {@stored} MWh left"</p>
   </div>
+}
+
+view MoveButton(direction: Direction) {
+  <button
+    id={button_id(direction)}
+    class="small"
+    aria-label="Move the water an hour {direction.name}"
+    disabled={not desk.plan.can_move_water(direction)}
+    on.click={move(direction)}
+  >
+    {direction.label}
+  </button>
+}
+
+fn button_id(direction: Direction) -> HtmlName { "move-{direction.name}" }
+
+// A level that's still being typed is entered first, so it goes to the hour that it was typed for.
+fn move(direction: Direction) {
+  entry.enter()
+  desk.move_water(direction)
+
+  // A move can always be taken back, so a button that disables itself can hand the focus on.
+  if not desk.plan.can_move_water(direction) { Window.focus(button_id(direction.opposite())) }
 }

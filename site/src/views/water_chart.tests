@@ -1,5 +1,5 @@
-import test_tabs { css, open_tab }
-import ./gestures { drag, levels }
+import test_tabs { BrowserTab, css, open_tab }
+import ./gestures { drag, levels, pick }
 
 with test_tabs
 
@@ -31,4 +31,95 @@ test "lifting the whole curve further than the store allows lifts every hour ali
   tab.key_down("shift")
   drag(tab, "#water", (17, 60), (17, 80))
   expect levels(tab, "release", [0, 5, 6, 17, 23]) == [5, 5, 5, 65, 5]
+}
+
+const earlier = "Move the water an hour earlier"
+const later = "Move the water an hour later"
+
+// Each hour that has water, and how much.
+fn releases(tab: BrowserTab) -> List<(Int, Int)> {
+  all = levels(tab, "release", List.filled_by(24, hour => hour))
+  List.filled_by(24, hour => (hour, all[hour])).filter(((_, mw)) => mw > 0)
+}
+
+// The opening day's releases, with its morning and its evening starting at these hours.
+fn opening_releases(morning: Int, evening: Int) -> List<(Int, Int)> {
+  [
+    (morning, 20), (morning + 1, 40), (morning + 2, 20),
+    (evening, 30), (evening + 1, 60), (evening + 2, 50), (evening + 3, 20),
+  ]
+}
+
+fn dark(tab: BrowserTab) -> Text { tab.texts(css("#dark"))[0] }
+
+test "Later moves each release to the next hour, and that's saved" {
+  tab = open_tab("/")
+  expect tab.texts(css(".moves button")) == ["Earlier", "Later"]
+  tab.click(later)
+  if each(false, true) { tab.reload() }
+  expect releases(tab) == opening_releases(8, 17)
+  expect tab.texts(css("#water-left")) == ["120 of 360 MWh left"]
+  expect tab.texts(css("#dark, #at-risk, #shortfalls b"))
+    == ["1,522,000", "3,103 person-hours at risk", "Still short 19:00–19:30,"]
+  expect tab.texts(css("#row-hillcrest .turn")) == ["07:00–09:00", "18:00–20:00"]
+}
+
+test "Earlier moves each release to the hour before, and Later brings the day back" {
+  tab = open_tab("/")
+  timetable = tab.texts(css(".turn, .minutes, #shortfalls"))
+  tab.click(earlier)
+  expect releases(tab) == opening_releases(6, 15)
+  expect tab.texts(css("#dark, #at-risk, #shortfalls b"))
+    == ["1,491,000", "23,040 person-hours at risk", "Still short 19:00–20:30,"]
+  tab.click(later)
+  expect releases(tab) == opening_releases(7, 16) and dark(tab) == "1,454,500"
+  expect tab.texts(css(".turn, .minutes, #shortfalls")) == timetable
+}
+
+test "the advice follows a move, and each press is one step to undo" {
+  tab = open_tab("/")
+  for _ in 0..2 { tab.click(later) }
+  expect tab.texts(css("#dark, #at-risk")) == ["1,570,500", "every period is covered"]
+  expect tab.texts(css("#best-next"))
+    == ["20:00 is the best hour for more water. Adding 40 MWh spares 56,000 person-hours."]
+  for figure in ["1,522,000", "1,454,500"] {
+    tab.click("Undo")
+    expect dark(tab) == figure
+  }
+
+  expect tab.is_disabled("Undo")
+}
+
+test "the water stops at the end of the day" {
+  tab = open_tab("/")
+  for _ in 0..4 { tab.click(later) }
+  expect releases(tab) == opening_releases(11, 20) and dark(tab) == "1,565,000"
+  expect tab.is_disabled(later) and tab.is_enabled(earlier)
+}
+
+test "the keys move the water to the start of the day, and the focus isn't lost" {
+  tab = open_tab("/")
+  key = each("enter", "space")
+  tab.focus("Demand at 19:00")
+  tab.press("tab")
+  for _ in 0..7 { tab.press(key) }
+  expect releases(tab) == opening_releases(0, 9) and dark(tab) == "1,576,500"
+  expect tab.is_disabled(earlier) and tab.is_focused(later)
+}
+
+test "there's nothing to move until water is released, and then a whole store can move" {
+  tab = open_tab("/")
+  tab.click("Scenarios")
+  tab.click("Drought")
+  expect tab.is_disabled(earlier) and tab.is_disabled(later)
+  pick(tab, 16)
+  tab.type("Water in this hour", "120")
+  tab.press("enter")
+  expect dark(tab) == "2,997,000"
+  tab.click(later)
+  expect releases(tab) == [(17, 120)] and dark(tab) == "2,961,500"
+  expect tab.texts(css("#water-left")) == ["0 of 120 MWh left"]
+  for _ in 0..2 { tab.click(earlier) }
+  expect releases(tab) == [(15, 120)] and dark(tab) == "2,941,000"
+  expect tab.texts(css(".town h2")) == ["16:00"] and tab.value("Water in this hour") == "0"
 }
