@@ -170,6 +170,7 @@ test "a saved plan that breaks a limit isn't used" {
 type Step =
   | protect(Block)
   | raise(Curve, hour: u8)
+  | move(Direction)
   | store(tens: u8)
   | surge(fives: u8)
   | turn(periods: u8)
@@ -195,6 +196,12 @@ fn take_step(tab: BrowserTab, step: Step, take plan: Plan) -> Plan {
       hour = 17 + Int(number) % 3
       tab.press_in("{curve.label} at {hour}:00", "pageup")
       curve.set(edit plan, hour, curve.level(plan, hour) + 50)
+    }
+    :move(direction) => {
+      button = "Move the water an hour {direction.name}"
+      expect tab.is_enabled(button) == plan.can_move_water(direction)
+      if plan.can_move_water(direction) { tab.click(button) }
+      plan = plan.with_water_moved(direction)
     }
     :store(tens) => {
       // The slider rests at the nearest ten, and choosing where it already is isn't a change.

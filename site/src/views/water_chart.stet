@@ -51,6 +51,8 @@ fn move(direction: Direction) {
   entry.enter()
   desk.move_water(direction)
 
-  // A move can always be taken back, so a button that disables itself can hand the focus on.
-  if not desk.plan.can_move_water(direction) { Window.focus(button_id(direction.opposite())) }
+  // A finger may have left the focus in that field, which shows the plan's level once it's left. A
+  // button that has disabled itself hands the focus to the other, which can take the move back.
+  can_go_on = desk.plan.can_move_water(direction)
+  Window.focus(button_id(if can_go_on { direction } else { direction.opposite() }))
 }

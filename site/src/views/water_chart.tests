@@ -1,5 +1,5 @@
-import test_tabs { BrowserTab, css, open_tab }
-import ./gestures { drag, levels, pick }
+import test_tabs { BrowserTab, css, open_tab, wait }
+import ./gestures { drag, levels, open_locked, open_touch_tab, pick }
 
 with test_tabs
 
@@ -122,4 +122,96 @@ test "there's nothing to move until water is released, and then a whole store ca
   for _ in 0..2 { tab.click(earlier) }
   expect releases(tab) == [(15, 120)] and dark(tab) == "2,941,000"
   expect tab.texts(css(".town h2")) == ["16:00"] and tab.value("Water in this hour") == "0"
+}
+
+test "under a lock only the open hours' water moves, and it stops at the lock" {
+  tab = open_locked(14)
+  tab.click(later)
+  expect releases(tab) == opening_releases(7, 17)
+  for _ in 0..3 { tab.click(earlier) }
+  expect releases(tab) == opening_releases(7, 14)
+  expect tab.is_disabled(earlier) and tab.is_focused(later)
+  expect tab.texts(css("#row-hillcrest .turn"))[0] == "07:00–09:00"
+  for _ in 0..2 { tab.click(later) }
+  tab.click("Changes")
+  expect tab.is_visible("No times have changed.") and tab.is_visible("Locked before 14:00")
+}
+
+test "a lock in the middle of a release splits it, and water that's all locked can't move" {
+  tab = open_locked(18)
+  expect tab.is_disabled(earlier)
+  tab.click(later)
+  expect levels(tab, "release", [16, 17, 18, 19, 20]) == [30, 60, 0, 50, 20]
+  pick(tab, 21)
+  tab.click("Lock before 21:00")
+  expect tab.is_disabled(earlier) and tab.is_disabled(later)
+}
+
+test "a move takes the curve that a search has reached, and ends the search" {
+  tab = open_tab("/")
+  tab.click("Spend it for me")
+  wait(100ms)
+  found = releases(tab)
+  expect found != opening_releases(7, 16)
+  tab.click(earlier)
+  wait(2s)
+  expect releases(tab) == found.map(((hour, mw)) => (hour - 1, mw))
+  expect tab.is_enabled("Spend it for me") and tab.count(css(".toast")) == 0
+  tab.click("Undo")
+  expect releases(tab) == opening_releases(7, 16) and tab.is_disabled("Undo")
+}
+
+// A finger can press a button while the field keeps the focus. 09:00 has 20 MW before and after.
+test "a level that's still being typed is entered first, and moves with the rest" {
+  tab = open_tab("/")
+  for _ in 0..4 { tab.press_in("Water at 08:00", "down") }
+  pick(tab, 9)
+  tab.type("Water in this hour", "35")
+  tab.fire_event(later, "click")
+  expect levels(tab, "release", [7, 8, 9, 10]) == [0, 20, 20, 35]
+  expect tab.value("Water in this hour") == "20"
+}
+
+test "water that's being typed at the end of the day stops a move" {
+  tab = open_tab("/")
+  pick(tab, 23)
+  tab.type("Water in this hour", "10")
+  tab.fire_event(later, "click")
+  expect releases(tab) == opening_releases(7, 16) + [(23, 10)] and tab.is_disabled(later)
+}
+
+// Measuring the button makes this run in Chromium, which won't focus one that's disabled.
+test "the focus can go to a button that the same press has enabled" {
+  tab = open_tab("/")
+  expect tab.bounding_box(later).width > 0.0
+  tab.press_in("Water at 00:00", "up")
+  tab.press_in("Water at 22:00", "up")
+  tab.press_in(later, "enter")
+  expect tab.is_disabled(later) and tab.is_focused(earlier)
+  tab.press("enter")
+  expect tab.is_disabled(earlier) and tab.is_focused(later)
+}
+
+test "holding Enter is one press, so the water doesn't bounce off the end of the day" {
+  tab = open_tab("/")
+  for _ in 0..3 { tab.click(later) }
+  tab.key_down("enter")
+  for _ in 0..2 { tab.key_repeat("enter") }
+  tab.key_up("enter")
+  expect releases(tab) == opening_releases(11, 20)
+}
+
+test "a finger can press the buttons, which are clear of the chart on any screen" {
+  tab = open_touch_tab()
+  tab.resize(each(320, 390, 800, 1366), 1200)
+  chart = tab.bounding_box(css("#water"))
+  for button in [earlier, later] {
+    box = tab.bounding_box(button)
+    expect not box.overlaps(chart) and box.width >= 44.0 and box.height >= 24.0
+  }
+
+  tab.tap(later)
+  expect releases(tab) == opening_releases(8, 17)
+  tab.tap(earlier)
+  expect releases(tab) == opening_releases(7, 16)
 }
