@@ -21,6 +21,9 @@ pub view Help(on.close) {
       <li>
         "Draw on the water chart to release the reservoir. The curve stops when the water runs out."
       </li>
+      <li>
+        "“Earlier” and “Later” move the water by an hour, as far as either end of the day. Under a lock they move only the open hours' water, and stop at the lock."
+      </li>
     </ul>
     <h3>"Who goes off"</h3>
     <ul>

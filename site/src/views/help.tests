@@ -25,3 +25,9 @@ test "the help explains the lock" with test_tabs {
     expect tab.has_text(css("dialog"), control)
   }
 }
+
+test "the help mentions the buttons that move the water" with test_tabs {
+  tab = open_tab("/")
+  tab.click("How it works")
+  expect tab.has_text(css("dialog"), "“Earlier” and “Later” move the water by an hour")
+}
