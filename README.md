@@ -52,6 +52,8 @@ These are **proved** of changes to the plan, and of the advice:
 - The next day keeps the demand, the supply, and the latest terms and protection. It starts unlocked, with just the water that was left, none of it released, and with each block's minutes, turn and rest as they stood at midnight.
 - The store stops at exactly the water in locked hours. If it's made too small for the open hours' releases, each shrinks in proportion to what remains, rounded down to a whole megawatt. Otherwise they stay as they were.
 - Setting a level or dragging a curve changes nothing but that curve. A curve that's moved whole keeps its shape in the open hours, except where it meets a limit.
+- The water can be moved exactly when the open hours have some, and none of it would leave the day or enter a locked hour. A move puts each open hour's release in the hour before or after, and leaves 0 where nothing moves in. It changes nothing else, and never how much is released or left.
+- After any move, the opposite one can be made, and brings back the same plan, and so the same timetable.
 - "Spend it for me" changes only the open hours' releases. It never raises the person-hours at risk, and raises those in the dark only to lower those at risk.
 - Each bar is the change in the day's person-hours when that hour's water is taken away, or more is added. A locked hour is never named as the best.
 - An hour is marked exactly when more water there would worsen the shortfall, and comes with the day's figures as they'd then be.
@@ -61,7 +63,7 @@ These are **proved** of changes to the plan, and of the advice:
 These are **proved** of the lock:
 
 - Locking changes no half hour of the timetable, and every hour keeps the terms and protection that it had. What was told is just who's off in that timetable. Locking at an earlier hour changes nothing.
-- Setting a level, dragging a curve, changing the store and the search all leave the lock, and the locked hours' levels, as they were.
+- Setting a level, dragging a curve, moving the water, changing the store and the search all leave the lock, and the locked hours' levels, as they were.
 - While those stay, so do each locked half hour's outages, surge and shortfall, whatever else is done to the curves, the terms or the protection.
 - A block that's protected now has power from the lock on.
 - The changes have just the blocks whose times differ from what was told, in the town's order. Each has exactly the half hours that differ, with those that touch joined.
@@ -73,7 +75,7 @@ These are **only tested**:
 - The sum that explains each period, and that it adds up as it's shown. The timetable and its person-hours are also compared with a slow, plain scheduler on generated plans, and the timetable for three days on end, and through up to five locks.
 - Everything that's shown, including the marks on short periods and on the bars. Each turn and shortfall is read back from the timeline, the list and the CSV, and compared with that scheduler, and so is each row of "Changes". Chromium checks a few days' layout, and no test looks at the colors.
 - That a turn of two hours or more shows its times on a screen of 1366 by 768, and that notices leave the sum's three fields clear on screens from 320 to 1920 pixels wide.
-- That each control changes the right part of the plan, where a drag puts a curve, "Unlock", Undo, saving, two fingers, and two tabs at once.
+- That each control changes the right part of the plan, where a drag puts a curve, that "Earlier" and "Later" are disabled when the water can't move, where the focus goes, "Unlock", Undo, saving, two fingers, and two tabs at once.
 - That "Spend it for me" finds a better curve. It may miss the best of all.
 
 A saved plan is **checked each time it's read**. If it overdraws its reservoir, breaks a limit or has counts that could overflow, it isn't used, and the page opens on the first scenario.

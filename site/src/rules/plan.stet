@@ -93,15 +93,36 @@ pub fn Plan.resize_store(edit self, wanted: Stored) {
 }
 
 pub fn Plan.can_move_water(self, direction: Direction) -> Bool {
+  spec from = @first_open_hour()
+  spec has_water = any hour in from..hour_count { @reservoir.releases[hour] > 0 }
+  spec stays_open = every hour in from..hour_count {
+    if @reservoir.releases[hour] > 0 { from <= hour + direction.hours < hour_count }
+  }
+
+  claim result == (has_water and stays_open)
+
   @reservoir.can_move(direction, from: @first_open_hour())
 }
 
 // The water in locked hours has gone, so it stays where it is, and no more joins it.
-pub fn Plan.with_water_moved(self, direction: Direction) -> Plan {
-  claim result == Plan { ..self, reservoir: @reservoir.moved(direction, from: @first_open_hour()) }
-  claim keeps_locked_levels(result, self)
-  claim result.reservoir.released() == @reservoir.released()
-    and result.reservoir.left() == @reservoir.left()
+pub fn Plan.with_water_moved(take self, direction: Direction) -> Plan {
+  spec before = old @reservoir
+  claim result
+    == Plan { ..old self, reservoir: before.moved(direction, from: (old self).first_open_hour()) }
+  claim keeps_locked_levels(result, old self)
+  claim result.reservoir.released() == before.released()
+    and result.reservoir.left() == before.left()
 
-  Plan { ..self, reservoir: @reservoir.moved(direction, from: @first_open_hour()) }
+  @reservoir = @reservoir.moved(direction, from: @first_open_hour())
+  self
+}
+
+// Any move can be taken back by the opposite one. That gives the same plan, and so the same
+// timetable.
+pub proof fn moves_back(plan: Plan, direction: Direction) {
+  require plan.can_move_water(direction)
+
+  spec moved = plan.with_water_moved(direction)
+  claim moved != plan and moved.can_move_water(direction.opposite())
+  claim moved.with_water_moved(direction.opposite()) == plan
 }

@@ -75,11 +75,6 @@ pub fn Reservoir.lifted(self, wanted: Int, from: Hour = 0) -> Reservoir {
 
 // Whether there's water from one hour on, and an hour's move would keep all of it in those hours.
 pub fn Reservoir.can_move(self, direction: Direction, from: Hour) -> Bool {
-  claim result
-    == ((any hour in from..hour_count { @releases[hour] > 0 }) and every hour in from..hour_count {
-      if @releases[hour] > 0 { from <= hour + direction.hours < hour_count }
-    })
-
   edge = if direction == :earlier { from } else { hour_count - 1 }
   @releases[edge] == 0 and @releases[from..].any(release => release > 0)
 }
@@ -101,8 +96,18 @@ pub fn Reservoir.moved(self, direction: Direction, from: Hour) -> Reservoir {
   // The empty hour at the edge is passed along to the other end.
   var releases = copy @releases
   match direction {
-    :earlier => for hour in from + 1..hour_count { releases.swap(hour - 1, hour) }
-    :later => for hour in reverse from + 1..hour_count { releases.swap(hour - 1, hour) }
+    :earlier => for hour in from + 1..hour_count {
+      invariant releases[hour - 1] == 0
+      invariant every other in from..hour - 1 { releases[other] == @releases[other + 1] }
+
+      releases.swap(hour - 1, hour)
+    }
+    :later => for hour in reverse from + 1..hour_count {
+      invariant releases[hour - 1] == 0
+      invariant every other in hour..hour_count { releases[other] == @releases[other - 1] }
+
+      releases.swap(hour - 1, hour)
+    }
   }
 
   Reservoir { stored: @stored, releases }
