@@ -99,12 +99,14 @@ pub fn Reservoir.moved(self, direction: Direction, from: Hour) -> Reservoir {
     :earlier => for hour in from + 1..hour_count {
       invariant releases[hour - 1] == 0
       invariant every other in from..hour - 1 { releases[other] == @releases[other + 1] }
+      invariant every other in hour..hour_count { releases[other] == @releases[other] }
 
       releases.swap(hour - 1, hour)
     }
     :later => for hour in reverse from + 1..hour_count {
       invariant releases[hour - 1] == 0
       invariant every other in hour..hour_count { releases[other] == @releases[other - 1] }
+      invariant every other in 0..hour - 1 { releases[other] == @releases[other] }
 
       releases.swap(hour - 1, hour)
     }
