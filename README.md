@@ -33,49 +33,54 @@ The plan is kept in the browser, and the last 1,000 changes can be undone until 
 
 ## The rules
 
-These are **proved** for every plan, and every half hour of its timetable, under the terms and protection that apply to that half hour:
+These are **proved** for every half hour of every plan's timetable. Each half hour goes by its own terms and protection. The terms are the surge, the longest turn and the rest, and a block is eligible if it's neither protected nor resting.
 
 - A protected block is never switched off.
 - The releases, locked and open together, never add up to more than the stored energy, and the timetable never counts on more water than that.
 - When a block starts a turn, no eligible block that keeps its power has had fewer minutes off. The minutes are those in the timetable, plus those from earlier days.
 - Turns that have begun go on before new ones start. When they end early, those with the most minutes get their power back first. Ties go off in the order of the list.
-- Those who are next in line are the blocks that could start a turn, with the fewest minutes first. None of them is owed a rest.
+- "Next in line" goes by the blocks that could start a turn in that half hour, with the fewest minutes first. None of them is owed a rest. It isn't a forecast, since a block whose rest then ends may go before them.
 - The cutting stops as soon as the load fits, so the last block to go off couldn't have stayed on, even in a tie.
-- No turn runs over, and no rest is cut short. That holds across a lock, and across midnight too if the second day has the terms that the first ended with. A block is passed over as resting only when its row shows that it is.
+- No turn runs over, and no rest is cut short. That holds across a lock, but new terms apply at once, even to a turn or a rest that has begun. Across midnight, it's proved when the terms stay the same.
+- A block is passed over as resting only when its row shows that it is.
 - A block with power draws its share of the demand, and a surge too if it was off in the period before.
 - A period counts as short if it lacks even one kilowatt, by just what it lacks, and only when every eligible block is off.
-- Joining periods into turns and shortfalls loses none and adds none.
+- The times of the turns and the shortfalls cover just the half hours that are off or short.
 - The person-hours in the dark are half an hour for each person in each period that they're off. Those at risk are each shortfall's share of the people who are still connected. Both are rounded up.
 
-These are **proved** of changes to the plan, and of the advice:
+These are **proved** of changes to the plan:
 
 - The next day keeps the demand, the supply, and the latest terms and protection. It starts unlocked, with just the water that was left, none of it released, and with each block's minutes, turn and rest as they stood at midnight.
 - The store stops at exactly the water in locked hours. If it's made too small for the open hours' releases, each shrinks in proportion to what remains, rounded down to a whole megawatt. Otherwise they stay as they were.
 - Setting a level or dragging a curve changes nothing but that curve. A curve that's moved whole keeps its shape in the open hours, except where it meets a limit.
 - The water can be moved exactly when the open hours have some, and none of it would leave the day or enter a locked hour. A move puts each open hour's release in the hour before or after, and leaves 0 where nothing moves in. It changes nothing else, and never how much is released or left.
 - After any move, the opposite one can be made, and brings back the same plan, and so the same timetable.
-- "Spend it for me" changes only the open hours' releases. It never raises the person-hours at risk, and raises those in the dark only to lower those at risk.
-- Each bar is the change in the day's person-hours when that hour's water is taken away, or more is added. A locked hour is never named as the best.
+- "Spend it for me" changes only the open hours' releases. It never raises the person-hours at risk, and raises those in the dark only to lower those at risk. It can lengthen the time that's short.
+
+These are **proved** of the advice. "More water" means 40 MWh in one hour, or as much of that as the store and the hour's limit of 120 MW allow. No other amount is judged, so it may worsen the shortfall even in an unmarked hour.
+
+- Each bar is the change in the day's person-hours, in the dark and at risk together, when that hour's water is taken away or more is added.
 - An hour is marked exactly when more water there would worsen the shortfall, and comes with the day's figures as they'd then be.
 - The best hour for more water is the unmarked one that spares the most, and the earliest in a tie. There's none only when no unmarked hour spares anyone. Of the water that's already released in open hours, the best hour is the one that spares the most.
+- A locked hour is never named as the best.
 - Releasing the best hour's water never lengthens the time that's short, and never raises the person-hours at risk. That "Release it" releases just that water is only tested.
 
 These are **proved** of the lock:
 
-- Locking changes no half hour of the timetable, and every hour keeps the terms and protection that it had. What was told is just who's off in that timetable. Locking at an earlier hour changes nothing.
+- Locking changes no half hour of the timetable, and every hour keeps the terms and protection that it had. The town is taken to have been told exactly that timetable. A lock can't be moved to an earlier hour.
 - Setting a level, dragging a curve, moving the water, changing the store and the search all leave the lock, and the locked hours' levels, as they were.
-- While those stay, so do each locked half hour's outages, surge and shortfall, whatever else is done to the curves, the terms or the protection.
+- A locked half hour keeps its outages, surge and shortfall, whatever is done to the open hours' curves, terms or protection.
 - A block that's protected now has power from the lock on.
-- The changes have just the blocks whose times differ from what was told, in the town's order. Each has exactly the half hours that differ, with those that touch joined.
+- "Changes" has just the blocks whose times differ from what was told, in the town's order. Each has exactly the half hours that differ, with those that touch joined.
 
-The proofs stop at the files in rules/, and say nothing of a call that panics.
+The proofs cover the calculations in rules/, and not the page that takes your input and shows the answers. They say nothing of a calculation that stops with an error.
 
 These are **only tested**:
 
 - The sum that explains each period, and that it adds up as it's shown. The timetable and its person-hours are also compared with a slow, plain scheduler on generated plans, and the timetable for three days on end, and through up to five locks.
 - Everything that's shown, including the marks on short periods and on the bars. Each turn and shortfall is read back from the timeline, the list and the CSV, and compared with that scheduler, and so is each row of "Changes". Chromium checks a few days' layout, and no test looks at the colors.
 - That a turn of two hours or more shows its times on a screen of 1366 by 768, and that notices leave the sum's three fields clear on screens from 320 to 1920 pixels wide.
-- That each control changes the right part of the plan, where a drag puts a curve, that "Earlier" and "Later" are disabled when the water can't move, where the focus goes, "Unlock", Undo, saving, two fingers, and two tabs at once.
+- That each control changes the right part of the plan, that a typed level is entered, where a drag puts a curve, that "Earlier" and "Later" are disabled when the water can't move, where the focus goes, "Unlock", Undo, saving, two fingers, and two tabs at once.
 - That "Spend it for me" finds a better curve. It may miss the best of all.
 
 A saved plan is **checked each time it's read**. If it overdraws its reservoir, breaks a limit or has counts that could overflow, it isn't used, and the page opens on the first scenario.
