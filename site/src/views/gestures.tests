@@ -16,6 +16,12 @@ pub fn open_touch_tab(browser: Str = "tab") -> BrowserTab {
   tab
 }
 
+pub fn open_phone() -> BrowserTab {
+  tab = open_touch_tab()
+  tab.resize(390, 844)
+  tab
+}
+
 // Points at a level in the middle of an hour. The plot is "#power" or "#water".
 pub fn aim(tab: BrowserTab, plot: Str, hour: Int, mw: Int) {
   box = tab.bounding_box(css(plot))
