@@ -1,5 +1,7 @@
-import test_tabs { css, open_tab }
-import ./views/gestures { levels, open_phone, pick }
+import json
+import test_tabs { BrowserTab, becomes_true, css, open_tab }
+import ./rules/scenarios { Scenario }
+import ./views/gestures { levels, open_phone, open_touch_tab, pick }
 
 with test_tabs
 
@@ -32,4 +34,125 @@ test "a tap on the lock counts after a level is typed" {
   expect tab.texts(css("#at-risk")) == ["every period is covered"]
   tab.click("Changes")
   expect tab.is_visible("No times have changed.")
+}
+
+type Hand = mouse | finger
+
+// Each of these moves the page when it's entered. Freeing the water at 23:00 also enables buttons.
+table Typing | hour: Int | water: Str | water_at_23: Int {
+  spends     | 22        | "120"      | 0
+  covers     | 19        | "60"       | 0
+  frees      | 23        | "0"        | 120
+}
+
+// The window is tall enough not to scroll, since a browser can hide a move by scrolling.
+fn open_tall(hand: Hand, width: Int) -> BrowserTab {
+  tab = if hand == :finger { open_touch_tab() } else { open_tab("/") }
+  tab.resize(width, 3200)
+  tab.set_reduced_motion(true)
+  tab.set_frame_rate(4)
+  tab
+}
+
+// Goes down at the first point, and comes up at the last.
+fn stroke(tab: BrowserTab, hand: Hand, target: Str, points: [(F64, F64)]) {
+  (x, y) = points[0]
+  if hand == :finger {
+    tab.finger_down(target, x, y)
+    for point in points[1..] { tab.finger_move(target, point.0, point.1) }
+    tab.finger_up()
+  } else {
+    tab.point_at(target, x, y)
+    tab.pointer_down()
+    for point in points[1..] { tab.point_at(target, point.0, point.1) }
+    tab.pointer_up()
+  }
+}
+
+// A test can't press a control that's disabled, so it presses something else that does nothing.
+fn press(tab: BrowserTab, hand: Hand, control: Str) {
+  if tab.is_disabled(control) { return press(tab, hand, css("h1")) }
+  box = tab.bounding_box(control)
+  stroke(tab, hand, control, [(box.width * 0.8, box.height * 0.8)])
+}
+
+// What the page shows, what it has downloaded, and each plan that Undo goes back through.
+fn outcome(tab: BrowserTab, typing: Typing, presses_enter: Bool, use: fn()) -> List<Text> {
+  plan = Scenario.breakdown.plan().with_release(23, typing.water_at_23)
+  tab.store(:local, "blackout-turns", json.encode(plan))
+  tab.reload()
+  earlier_files = tab.downloads().size
+  pick(tab, typing.hour)
+  tab.type("Water in this hour", typing.water)
+  if presses_enter { tab.press("enter") }
+  use()
+  expect becomes_true(5s, () => tab.is_enabled("Spend it for me"))
+
+  var found = tab.texts(css(".town h2, .totals, [aria-selected=true]"))
+  found.push(tab.value("Water in this hour"))
+  found.append(tab.downloads()[earlier_files..].map(file => file.text()))
+  loop {
+    found.push(tab.stored(:local, "blackout-turns") else panic("the plan wasn't saved"))
+    if tab.is_disabled("Undo") { return found }
+    tab.click("Undo")
+  }
+}
+
+fn expect_same_as_after_enter(tab: BrowserTab, typing: Typing, use: fn()) {
+  expect outcome(tab, typing, false, use) == outcome(tab, typing, true, use)
+}
+
+fn expect_every_press_to_count(hand: Hand, width: Int, typing: Typing) {
+  control = each(
+    "Protect Northgate",
+    css("#lock"),
+    css("#water"),
+    "Move the water an hour later",
+    "Release more at 17:00",
+    "Release it",
+    "Spend it for me",
+    "List",
+    "Download CSV",
+    "Next day",
+    css(".overlay"),
+    "Time of day",
+    "Supply in this hour",
+    "Undo",
+  )
+  tab = open_tall(hand, width)
+  expect_same_as_after_enter(tab, typing, () => press(tab, hand, control))
+}
+
+test "whatever is clicked after a level is typed, it's as if Enter had come first" {
+  set_time_limit(2m)
+  expect_every_press_to_count(:mouse, 1280, each(Typing.all))
+}
+
+test "whatever is tapped after a level is typed, it's as if Enter had come first" {
+  set_time_limit(2m)
+  expect_every_press_to_count(:finger, 320, each(Typing.all))
+}
+
+// A demand of 800 stretches the upper chart's scale. At 320 pixels, the totals also take another
+// line, which moves both charts down.
+test "a drag after a level is typed goes by the chart as it was when it was pressed" {
+  (plot, curve, top, from, to) =
+    each(("#power", "supply", 800.0, 480, 300), ("#water", "release", 120.0, 0, 60))
+  hand = each(Hand.all)
+  tab = open_tall(hand, each(1280, 320))
+  tab.type("Demand in this hour", "800")
+  box = tab.bounding_box(css(plot))
+  (x, bottom) = (box.x + box.width * 2.5 / 24.0, box.y + box.height - 0.1)
+  stroke(tab, hand, css("html"), [from, to].map(mw => (x, bottom - box.height * F64(mw) / top)))
+  expect levels(tab, curve, [2]) == [to] and levels(tab, "demand", [19]) == [800]
+}
+
+test "a tap on a chart doesn't land on the button that takes the chart's place" {
+  tab = open_tall(:finger, 320)
+  tab.type("Demand in this hour", "800")
+  chart = tab.bounding_box(css("#water"))
+  tab.finger_down(css("#water"), chart.width * 2.5 / 24.0, 1.0)
+  tab.finger_up()
+  expect tab.bounding_box("Move the water an hour earlier").overlaps(chart)
+  expect levels(tab, "release", [1, 2, 7]) == [0, 120, 20]
 }
