@@ -13,6 +13,8 @@ It's written in Stet, and runs in the browser with no server. Stet's pages are e
 - **Pick a time, or play the day,** to see the town's lights and the sum for that half hour.
 - **"Next day"** carries over each block's minutes and the water that's left. The timetable can be read as a list, or downloaded as CSV.
 
+A level that you type in the sum is entered by Enter, or as soon as you use anything else, which then acts as if Enter had come first. So a button that the level would enable can be pressed already. A drag goes by the chart as it was when you pressed it, even if the page or the scale then moves.
+
 The plan is kept in the browser, and the last 1,000 changes can be undone until you reload or another tab changes it.
 
     stet run --watch    # serves the page, with Node 22.15 or later

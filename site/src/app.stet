@@ -1,6 +1,7 @@
 import widgets/toasts
 import widgets/tooltips
 import ./commands
+import ./entry
 import ./views/ledger { Ledger }
 import ./views/outages { Outages }
 import ./views/power_chart { PowerChart }
@@ -12,7 +13,7 @@ import ./views/water_chart { WaterChart }
 import ./views/worth_chart { Advice, WorthChart }
 
 view Page() {
-  <div class="page dark" on.keydown={commands.press(event)}>
+  <div class="page dark" on.keydown={commands.press(event)} on.mousedown={entry.enter_on_release()}>
     <TopBar/>
     <main>
       <Totals/>

@@ -71,7 +71,7 @@ fn stroke(tab: BrowserTab, hand: Hand, target: Str, points: [(F64, F64)]) {
 
 // A test can't press a control that's disabled, so it presses something else that does nothing.
 fn press(tab: BrowserTab, hand: Hand, control: Str) {
-  if tab.is_disabled(control) { return press(tab, hand, css("h1")) }
+  if tab.attribute(control, "disabled") is not none { return press(tab, hand, css("h1")) }
   box = tab.bounding_box(control)
   stroke(tab, hand, control, [(box.width * 0.8, box.height * 0.8)])
 }
@@ -155,4 +155,41 @@ test "a tap on a chart doesn't land on the button that takes the chart's place" 
   tab.finger_up()
   expect tab.bounding_box("Move the water an hour earlier").overlaps(chart)
   expect levels(tab, "release", [1, 2, 7]) == [0, 120, 20]
+}
+
+fn press_mark(tab: BrowserTab, hand: Hand, mark: Str) {
+  box = tab.bounding_box(css(mark))
+  stroke(tab, hand, css("html"), [(box.x + box.width / 2.0, box.y + box.height / 2.0)])
+  expect tab.count(css(mark)) == 0
+}
+
+test "a press counts even if the level takes away the mark that it's on" {
+  hand = each(Hand.all)
+  tab = open_tall(hand, 1280)
+  pick(tab, 15)
+  tab.type("Supply in this hour", "600")
+  press_mark(tab, hand, "#worth-15 .worsens")
+  expect levels(tab, "release", [15]) == [40]
+
+  for _ in 0..2 { tab.click("Undo") }
+  tab.type("Time of day", "39")
+  tab.type("Supply in this hour", "800")
+  press_mark(tab, hand, ".shortfall span")
+  expect tab.texts(css(".town h2")) == ["19:00"]
+}
+
+test "a press on the dot of a level that's being typed picks it up, and doesn't put it back" {
+  hand = each(Hand.all)
+  tab = open_tall(hand, 1280)
+  tab.type("Water in this hour", "100")
+  press(tab, hand, "Water at 19:00")
+  expect levels(tab, "release", [19]) == [100]
+}
+
+test "a press in the field doesn't enter half of a level" {
+  hand = each(Hand.all)
+  tab = open_tall(hand, 1280)
+  tab.type("Water in this hour", "1")
+  press(tab, hand, "Water in this hour")
+  expect levels(tab, "release", [19]) == [20] and tab.value("Water in this hour") == "1"
 }

@@ -1,5 +1,4 @@
 // The arithmetic of one period, with fields for typing its hour's levels exactly.
-import widgets/toasts
 import ../desk
 import ../entry
 import ../moment
@@ -63,24 +62,17 @@ view Level(curve: Curve, sign: Str) {
   live is_locked = desk.plan.is_locked(moment.hour)
   var typed: Int? = @level
 
-  fn show_level() {
+  task drop_stale_entry {
+    restart on @level, moment.hour, @is_locked
+
     entry.drop(curve)
-    @typed = @level
   }
 
   task follow_plan {
-    restart on @level, moment.hour, @is_locked
+    run while entry.waiting_curve != curve
+    restart on @level
 
-    show_level()
-  }
-
-  fn enter() {
-    if @typed is none {
-      toasts.show("That isn't a whole number, so it's still {@level} MW.")
-    }
-
-    entry.enter()
-    show_level()
+    @typed = @level
   }
 
   <div class={curve.name}>
@@ -94,8 +86,10 @@ view Level(curve: Curve, sign: Str) {
         value={edit @typed}
         on.focus={moment.pause()}
         on.input={entry.hold(curve, moment.hour, @typed)}
-        on.change={enter()}
-        on.blur={enter()}
+        on.change={entry.enter_unless_pressed()}
+        on.blur={entry.enter_unless_pressed()}
+        // A press that only moves the caret mustn't enter half of a level.
+        on.mousedown={event.stop_propagation()}
       />
       " MW"
     </dd>

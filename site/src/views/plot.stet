@@ -15,6 +15,9 @@ const finger_reach = 24.0
 // There's only one stroke at a time, so while this pointer is down, every plot ignores the others.
 var pointer: Int? = none
 
+// A plot's scale, and where in the window its upper edge is.
+data Frame { top: Int, y: F64 }
+
 // `children` are drawn under the curves, in periods across and megawatts up. If the plot
 // `is_canvas`, a press away from its curve brings the curve there.
 pub view Plot(
@@ -28,14 +31,21 @@ pub view Plot(
   var hovered: Curve? = none
   live held = desk.held_curve
 
+  // A press enters any level that's being typed, which can move the plot or change its scale. So a
+  // drag goes by the plot as it was when it was pressed.
+  var pressed: Frame? = none
+  var has_moved = false
+  live scale = @pressed?.top else top
+
   fn point_of(event: PointerEvent) -> Point {
-    mw = ((1.0 - event.y / event.height) * F64(top)).round().to_int_clamped(-top, 2 * top)
+    y = if @pressed is some(frame) { event.client_y - frame.y } else { event.y }
+    mw = ((1.0 - y / event.height) * F64(@scale)).round().to_int_clamped(-@scale, 2 * @scale)
     Point { hour: hour_of(period_at(event)), mw }
   }
 
   fn curve_in_reach(event: PointerEvent) -> (Curve, Int)? {
     (curve, offset) = try nearest(desk.plan, curves, point_of(event))
-    pixels = F64(offset.abs()) * event.height / F64(top)
+    pixels = F64(offset.abs()) * event.height / F64(@scale)
     if pixels <= if event.touch { finger_reach } else { mouse_reach } {
       (curve, offset)
     } else {
@@ -46,9 +56,13 @@ pub view Plot(
   fn press(event: PointerEvent) {
     if event.button != 0 or @pointer is not none { return }
     @pointer = event.id
+    @pressed = Frame { top, y: event.client_y - event.y }
+
+    // A level that's being typed can move the very dot that was aimed at.
+    aimed_at = curve_in_reach(event)
     moment.go_to(period_at(event))
     point = point_of(event)
-    if curve_in_reach(event) is some((curve, offset)) {
+    if (aimed_at else curve_in_reach(event)) is some((curve, offset)) {
       desk.begin_stroke(Stroke(desk.plan, curve, point, offset: offset, is_whole: event.shift))
     } else if is_canvas {
       desk.begin_stroke(Stroke(desk.plan, curves[0], point, is_whole: event.shift))
@@ -66,6 +80,7 @@ pub view Plot(
   fn let_go(event: PointerEvent, keeps_change: Bool) {
     if @pointer != event.id { return }
     @pointer = none
+    @has_moved = @pressed.take() is some(frame) and (event.client_y - event.y - frame.y).abs() > 0.5
     curve = @held else return
     if keeps_change { desk.finish() } else { desk.cancel() }
     if not event.touch { Window.focus(handle_id(curve, moment.hour)) }
@@ -78,12 +93,18 @@ pub view Plot(
     on.pointermove={move(event)}
     on.pointerup={let_go(event, true)}
     on.pointercancel={let_go(event, false)}
+    // A tap's click would go to whatever has taken the plot's place.
+    on.touchend={if @has_moved { event.prevent_default() }}
     on.pointerleave={@hovered = none}
     ...
   >
-    <PowerScale top={top} step={grid}/>
+    <PowerScale top={@scale} step={grid}/>
     <Cursor/>
-    <svg viewBox="0 -{top} {period_count} {top}" preserveAspectRatio="none" aria-hidden="true">
+    <svg
+      viewBox="0 -{@scale} {period_count} {@scale}"
+      preserveAspectRatio="none"
+      aria-hidden="true"
+    >
       <g transform="scale(1 -1)">
         children()
         for curve in curves {
@@ -98,7 +119,7 @@ pub view Plot(
     <LockedHours/>
     for curve in curves {
       for hour in 0..hour_count {
-        <Handle curve={curve} hour={hour} top={top} is_held={@held == curve}/>
+        <Handle curve={curve} hour={hour} top={@scale} is_held={@held == curve}/>
       }
     }
   </div>

@@ -112,8 +112,16 @@ button:hover :global(svg), .protected button, .protected button :global(svg) { c
   inset: 0 var(--lane-tail) 0 var(--lane-head);
 }
 
+/* A mark may go as it's pressed, so the overlay takes its presses, up to the top of its flag. */
+.overlay::before {
+  content: "";
+  position: absolute;
+  inset: -0.8rem 0 0;
+}
+
 .shortfall {
   position: absolute;
+  pointer-events: none;
   inset-block: 0;
   border-inline: 1px solid var(--short);
   background: repeating-linear-gradient(135deg, #ff4d6a70 0 2px, transparent 2px 6px);

@@ -2,6 +2,7 @@
 import icons { Icon }
 import widgets/menus
 import ../desk
+import ../entry
 import ../rules/scenarios { Scenario }
 import ./help { Help }
 
@@ -20,7 +21,7 @@ pub view TopBar() {
         class="ghost icon"
         aria-label="Undo"
         data-tip="Undo"
-        disabled={not desk.can_undo}
+        disabled={not desk.can_undo and entry.next_plan is none}
         on.click={desk.go_back()}
       >
         <Icon name={icons.undo_2}/>

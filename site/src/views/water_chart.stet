@@ -33,11 +33,13 @@ view Gauge() {
 }
 
 view MoveButton(direction: Direction) {
+  live will_move = entry.next_plan is some(next) and next.can_move_water(direction)
+
   <button
     id={button_id(direction)}
     class="small"
     aria-label="Move the water an hour {direction.name}"
-    disabled={not desk.plan.can_move_water(direction)}
+    disabled={not desk.plan.can_move_water(direction) and not @will_move}
     on.click={move(direction)}
   >
     {direction.label}

@@ -43,8 +43,10 @@
 
 .worths .harmful { background: var(--short) }
 
+/* The mark may go as it's pressed, so the button takes its presses. */
 .worths .worsens {
   position: absolute;
+  pointer-events: none;
   top: calc(100% + 0.15rem);
   left: 69%;
   width: min(0.75rem, 80%);

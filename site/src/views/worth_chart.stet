@@ -2,6 +2,7 @@
 import icons { Icon }
 import ../advice
 import ../desk
+import ../entry
 import ../moment
 import ../rules/clock { first_period_of, hour_count, period_minutes }
 import ../rules/worth { Worth }
@@ -141,7 +142,7 @@ pub view Advice() {
     <div class="row">
       <button
         class="primary small"
-        disabled={advice.best_next is none or desk.is_searching}
+        disabled={not advice.can_release}
         on.click={advice.release_best()}
       >
         "Release it"
@@ -149,7 +150,7 @@ pub view Advice() {
       <button
         class="small"
         data-tip="Searches for a better curve. It covers shortfalls first, and then spares people."
-        disabled={desk.is_searching}
+        disabled={desk.is_searching and entry.next_plan is none}
         on.click={desk.spend_water()}
       >
         <Icon name={icons.sparkles}/>
