@@ -193,3 +193,17 @@ test "a press in the field doesn't enter half of a level" {
   press(tab, hand, "Water in this hour")
   expect levels(tab, "release", [19]) == [20] and tab.value("Water in this hour") == "1"
 }
+
+test "a typed level is entered before a finger moves the store's slider" {
+  tab = open_phone()
+  tab.type("Water in this hour", "100")
+  track = tab.bounding_box("Stored water").width - 16.0
+  stroke(tab, :finger, "Stored water", [0.36, 0.2].map(share => (8.0 + track * share, 8.0)))
+  expect levels(tab, "release", [7, 8, 9, 16, 17, 18, 19]) == [12, 25, 12, 18, 37, 31, 62]
+  expect tab.value("Water in this hour") == "62"
+  expect tab.texts(css("#dark, #short, #at-risk"))
+    == ["1,603,000", "30 min", "3,556 person-hours at risk"]
+  tab.click("Undo")
+  expect tab.texts(css("#dark, #water-left")) == ["1,435,500", "40 of 360 MWh left"]
+  expect levels(tab, "release", [19]) == [100]
+}
