@@ -133,6 +133,22 @@ test "whatever is tapped after a level is typed, it's as if Enter had come first
   expect_every_press_to_count(:finger, 320, each(Typing.all))
 }
 
+const sliders = "input[type=range]"
+
+// The sliders are found on the page, so one that's added later is tried too. A finger at four
+// fifths of the day is on the thumb, so it needn't change anything.
+test "whatever slider is used after a level is typed, it's as if Enter had come first" {
+  set_time_limit(2m)
+  (hand, distance) = each((Hand.finger, -40.0), (Hand.finger, 0.0), (Hand.mouse, -40.0))
+  tab = open_tall(hand, 390)
+  index = each(0..tab.count(css(sliders)))
+  expect_same_as_after_enter(tab, :covers, () => {
+    box = tab.bounding_boxes(css(sliders))[index]
+    (x, y) = (box.x + box.width * 0.8, box.y + box.height / 2.0)
+    stroke(tab, hand, css("html"), [(x, y), (x + distance, y)])
+  })
+}
+
 // A demand of 800 stretches the upper chart's scale. At 320 pixels, the totals also take another
 // line, which moves both charts down.
 test "a drag after a level is typed goes by the chart as it was when it was pressed" {
