@@ -24,6 +24,7 @@ span {
 .level span {
   left: calc(100% + 0.5rem);
   translate: 0 -55%;
+  cursor: default;
 }
 
 .cursor {

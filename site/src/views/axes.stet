@@ -1,5 +1,6 @@
 // The scales that the charts and the timetable share.
 import icons { Icon }
+import page
 import ../desk
 import ../moment
 import ../rules/clock { PeriodNumber, first_period_of, period_count }
@@ -44,11 +45,21 @@ pub view HourScale() {
   </div>
 }
 
-// A line and a label at each `step` megawatts.
+// Whether a plot's pointer is on a scale instead: the numbers at its right, or the hours between
+// the plots. A browser sends a touch there to any dot that's near.
+pub fn is_on_scale(event: PointerEvent) -> Bool {
+  if event.x > event.width { return true }
+  event.touch
+    and page.rect(".hours span") is some(hours)
+    and hours.y <= event.client_y <= hours.y + hours.height
+}
+
+// A line and a label at each `step` megawatts. A label takes clicks, or a browser would give a tap
+// on it to the nearest button.
 pub view PowerScale(top: Int, step: Int) {
   for index in 0..=top / step {
     <div class="level" aria-hidden="true" style.bottom="{F64(index * step * 100) / F64(top)}%">
-      <span>"{index * step}"</span>
+      <span role="presentation" on.click={}>"{index * step}"</span>
     </div>
   }
 }

@@ -1,7 +1,7 @@
-.plot {
-  touch-action: none;
-  user-select: none;
-}
+.plot { user-select: none }
+
+/* This leaves out the scale's numbers, so a swipe from one scrolls. */
+.plot > svg, .handle { touch-action: none }
 
 .can-drag { cursor: ns-resize }
 

@@ -5,7 +5,7 @@ import ../rules/clock { Hour, hour_count, hour_of, period_count }
 import ../rules/curve { Curve }
 import ../rules/stroke { Point, Stroke, nearest, step_mw }
 import ../words
-import ./axes { Cursor, LockedHours, PowerScale, period_at, share_of_day }
+import ./axes { Cursor, LockedHours, PowerScale, is_on_scale, period_at, share_of_day }
 import ./steps
 
 // How close a press has to be to a curve to pick it up, in pixels.
@@ -54,7 +54,7 @@ pub view Plot(
   }
 
   fn press(event: PointerEvent) {
-    if event.button != 0 or @pointer is not none { return }
+    if event.button != 0 or @pointer is not none or is_on_scale(event) { return }
     @pointer = event.id
     @pressed = Frame { top, y: event.client_y - event.y }
 
@@ -71,7 +71,10 @@ pub view Plot(
   }
 
   fn move(event: PointerEvent) {
-    if @pointer is none { @hovered = curve_in_reach(event).map(found => found.0) }
+    if @pointer is none {
+      @hovered = if is_on_scale(event) { none } else { curve_in_reach(event).map(found => found.0) }
+    }
+
     if @pointer != event.id { return }
     moment.go_to(period_at(event))
     desk.move_stroke(point_of(event))
@@ -93,6 +96,8 @@ pub view Plot(
     on.pointermove={move(event)}
     on.pointerup={let_go(event, true)}
     on.pointercancel={let_go(event, false)}
+    // A touch just inside the plot may be sent to a number, from which it would scroll.
+    on.touchmove={if @pressed is not none { event.prevent_default() }}
     // A tap's click would go to whatever has taken the plot's place.
     on.touchend={if @has_moved { event.prevent_default() }}
     on.pointerleave={@hovered = none}

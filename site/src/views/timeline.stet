@@ -33,7 +33,8 @@ pub view Timeline() {
       }
     </div>
   </div>
-  <HourScale/>
+  // This takes clicks, or a browser would give a tap on "00:00" to the last block's name.
+  <div role="presentation" on.click={}><HourScale/></div>
 }
 
 view Row(block: Block) {
