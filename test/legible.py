@@ -1,9 +1,12 @@
 #!/usr/bin/env -S python3 -B
-"""The timetable can be made out on paper and in high contrast, going by the pixels that are drawn."""
+"""The timetable can be made out on the screen, on paper and in high contrast, going by its pixels."""
+import re
+
 from support.chromium import open_tab
 
 # Each has a medium, forced colors, a color scheme, and whether it shows backgrounds.
 LOOKS = {
+    "screen": ("screen", "none", "light", True),
     "paper": ("print", "none", "light", False),
     "paper with backgrounds": ("print", "none", "light", True),
     "light high contrast": ("screen", "active", "light", True),
@@ -73,24 +76,62 @@ def open_in(tab, look, width):
     features = {"forced-colors": forced, "prefers-color-scheme": scheme, "prefers-reduced-motion": "reduce"}
     tab.call("Emulation.setEmulatedMedia", media=media,
              features=[{"name": name, "value": value} for name, value in features.items()])
-    tab.open(width, 2400)
+    tab.open(width, 3200 if width < 1100 else 1600)
 
 
 def find_faint(tab, look):
     if not LOOKS[look][3]:
         tab.run(DROP_BACKGROUNDS)
+    assert tab.run("() => document.documentElement.scrollHeight <= innerHeight")
     shown = picture(tab)
     faint = tab.run(FIND_FAINT, ".timeline button, .town li b, #dark, #short", shown, None)
-    for selector in [".turn", ".shortfall", ".shortfall span", ".worths span"]:
+
+    # The ordinary screen dims some bars, and a shortfall's stripe under its flag.
+    dimmed = [] if look == "screen" else [".shortfall", ".worths span"]
+    for selector in [".turn", ".shortfall span"] + dimmed:
         faint += faint_marks(tab, selector, shown)
     return faint
+
+
+def click(tab, selector, text):
+    tab.run("""(selector, text) => [...document.querySelectorAll(selector)]
+      .find(it => it.textContent.trim().startsWith(text)).click()""", selector, text)
+    tab.draw()
+
+
+def expect_listed_times_drawn(tab):
+    """The timeline has a mark for each turn and shortfall in the list, in its place."""
+    click(tab, "[role=tab]", "List")
+    listed = [it["text"] for it in tab.boxes("tbody td, #shortfalls b")]
+    click(tab, "[role=tab]", "Timeline")
+    day = tab.boxes(".track")[0]
+    drawn = []
+    for mark in tab.boxes(".turn, .shortfall"):
+        edges = [round((mark[side] - day["x"]) / day["width"] * 48) for side in ["left", "right"]]
+        drawn.append("–".join(f"{edge // 2:02}:{edge % 2 * 30:02}" for edge in edges))
+    assert drawn == re.findall(r"\d\d:\d\d–\d\d:\d\d", " ".join(listed))
+
+
+def load_day(tab, scenario):
+    """Loads a scenario, locks it, and protects a block that has been off."""
+    click(tab, "button", "Scenarios")
+    click(tab, "[role=menuitem]", scenario)
+    click(tab, "button", "Lock before")
+    click(tab, ".timeline button", "Hillcrest")
 
 
 with open_tab() as tab:
     faults = []
     for look in LOOKS:
-        open_in(tab, look, 740)
-        assert [len(tab.boxes(it)) for it in [".timeline button", ".turn", ".shortfall"]] == [16, 26, 1]
-        if faint := find_faint(tab, look):
-            faults.append(f"{look}: {len(faint)} can't be made out, such as {faint[:3]}")
+        # A sheet of paper is about 740 pixels across.
+        for scenario, width in [(None, 740), ("Cold snap", 390), ("Heat wave", 1366)]:
+            open_in(tab, look, width)
+            if scenario:
+                load_day(tab, scenario)
+            else:
+                counts = [len(tab.boxes(it)) for it in [".timeline button", ".turn", ".shortfall"]]
+                assert counts == [16, 26, 1]
+            expect_listed_times_drawn(tab)
+            if faint := find_faint(tab, look):
+                faults.append(f"{look}, {scenario or 'the opening day'}: {len(faint)} are faint, as {faint[:3]}")
     assert not faults, "\n".join(faults)
