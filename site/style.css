@@ -13,6 +13,8 @@
   --surge: #ff8a3d;
   --off: #8f7ff0;
   --short: #ff4d6a;
+  --next: #b9c6dc;
+  --locked: #c9d3e6;
   --grid: #ffffff12;
 
   /* Every lane has the same margins, so one time of day lines up all the way down. */
@@ -162,4 +164,44 @@ h2 small {
 
   .lane > .plot { grid-column: 2 }
   .lane .legend { flex-direction: row }
+}
+
+/* These are the same things' colors against white. */
+@media print, (forced-colors: active) and (prefers-color-scheme: light) {
+  :root {
+    --demand: #946200;
+    --supply: #0b7350;
+    --water: #0b6cb5;
+    --served: #d5dae4;
+    --surge: #bd4d08;
+    --off: #5b49c9;
+    --short: #c81e3c;
+    --next: #566178;
+    --locked: #566178;
+    --grid: #00000030;
+  }
+}
+
+/* The turns and the bars are backgrounds, so those are always printed, and the rest are white. */
+@media print {
+  html, body { background: white }
+
+  .page {
+    --card: white;
+    --popover: white;
+    --secondary: #e8ebf1;
+    --accent: #e8ebf1;
+    --border: #b4bbc9;
+
+    print-color-adjust: exact;
+  }
+
+  /* The timetable stays on one sheet. A grid's rows can overlap when one is moved to the next. */
+  .page, main, .board { display: block }
+  main, .board, .outages, .side { margin-top: 0.75rem }
+  .lane, .outages, .side { break-inside: avoid }
+}
+
+@media (forced-colors: active) {
+  .legend li::before { forced-color-adjust: none }
 }

@@ -76,7 +76,7 @@ def open_in(tab, look, width):
     features = {"forced-colors": forced, "prefers-color-scheme": scheme, "prefers-reduced-motion": "reduce"}
     tab.call("Emulation.setEmulatedMedia", media=media,
              features=[{"name": name, "value": value} for name, value in features.items()])
-    tab.open(width, 3200 if width < 1100 else 1600)
+    tab.open(width, 3200)
 
 
 def find_faint(tab, look):

@@ -39,9 +39,9 @@ span {
 .locked-hours {
   position: absolute;
   inset: 0 auto 0 0;
-  border-right: 2px dashed #c9d3e6;
+  border-right: 2px dashed var(--locked);
   background: repeating-linear-gradient(45deg, #c9d3e626 0 1px, transparent 1px 7px);
-  color: #c9d3e6;
+  color: var(--locked);
   pointer-events: none;
 }
 
@@ -54,4 +54,16 @@ span {
 
 @media (width < 44rem) {
   .hours span:nth-child(even) { display: none }
+}
+
+@media print, (forced-colors: active) {
+  .locked-hours {
+    background: repeating-linear-gradient(45deg, #80808060 0 1px, transparent 1px 7px);
+    forced-color-adjust: none;
+  }
+}
+
+/* On a timetable that's pinned up, the stripe could be taken for an outage. */
+@media print {
+  .cursor { display: none }
 }

@@ -21,7 +21,11 @@ rect.release { fill-opacity: 0.7 }
 .curve.release { stroke-width: 1.5 }
 
 .legend .locked::before {
-  border-right: 2px dashed #c9d3e6;
+  border-right: 2px dashed var(--locked);
   border-radius: 0;
   background: repeating-linear-gradient(45deg, #c9d3e680 0 1px, transparent 1px 4px);
+}
+
+@media print {
+  .falls-short .served { fill: #f0b3be }
 }

@@ -144,3 +144,18 @@ button:hover :global(svg), .protected button, .protected button :global(svg) { c
   .note { line-height: 1.5rem }
   .surges::after { width: 0.2rem }
 }
+
+@media print, (forced-colors: active) {
+  .track, .shortfall { forced-color-adjust: none }
+  .note { color: var(--supply) }
+  .turn, .shortfall span { color: Canvas }
+
+  .shortfall {
+    background: repeating-linear-gradient(135deg, var(--short) 0 2px, transparent 2px 6px);
+  }
+}
+
+@media (forced-colors: active) {
+  .turn { background: CanvasText }
+  .protected button, .protected button :global(svg) { color: HighlightText }
+}

@@ -93,3 +93,15 @@ footer input { flex: 1 }
   0%, 55%, 75%, 100% { opacity: 1 }
   65% { opacity: 0.45 }
 }
+
+/* The sky's color is set on the element, so it takes an important rule to clear it. */
+@media print {
+  .town {
+    background: none !important;
+    transition: none;
+  }
+
+  li b, li small { background: none }
+  p b { color: var(--short) }
+  .is-dark b, .is-dark small { color: var(--off) }
+}

@@ -73,3 +73,7 @@ b {
   .moves { width: 100% }
   .moves button { flex: 1 }
 }
+
+@media (forced-colors: active) {
+  .tank div { forced-color-adjust: none }
+}

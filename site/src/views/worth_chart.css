@@ -1,6 +1,6 @@
 .lane { margin-top: 0.875rem }
 
-.next { --tone: #b9c6dc }
+.next { --tone: var(--next) }
 
 .lane .legend {
   gap: 0 0.875rem;
@@ -114,3 +114,16 @@
 .advice .row { --gap: 0.375rem }
 .advice p { margin: 0 }
 .advice .muted { font-size: 0.75rem }
+
+/* High contrast would drop the bars, and fill in the room for the mark. */
+@media print, (forced-colors: active) {
+  .worths button {
+    border-width: 0 0 1rem;
+    forced-color-adjust: none;
+  }
+
+  .worths .next { opacity: 1 }
+  .worths .best { outline-color: CanvasText }
+  .best .next { background: CanvasText }
+  .worths .worsens, .legend .worsens::before { color: Canvas }
+}
