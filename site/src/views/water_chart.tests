@@ -1,5 +1,5 @@
 import test_tabs { BrowserTab, css, open_tab, wait }
-import ./gestures { drag, levels, open_locked, open_touch_tab, pick }
+import ./gestures { drag, levels, open_locked, open_phone, open_touch_tab, pick }
 
 with test_tabs
 
@@ -11,6 +11,50 @@ test "drawing more water than there is stops when the reservoir is empty" {
   expect tab.texts(css("#water-left")) == ["0 of 360 MWh left"]
   expect tab.texts(css("#best-next")) == ["No water is left. Lower one hour to raise another."]
   expect tab.is_disabled("Release it")
+}
+
+// Puts a finger on the chart at the first hour and level, and lifts it at the last.
+fn slide_finger(tab: BrowserTab, points: [(Int, Int)]) {
+  box = tab.bounding_box(css("#water"))
+  for index, (hour, mw) in points {
+    (x, y) = (box.width * (F64(hour) + 0.5) / 24.0, box.height * (1.0 - F64(mw) / 120.0))
+    if index == 0 {
+      tab.finger_down(css("#water"), x, y)
+    } else {
+      tab.finger_move(css("#water"), x, y)
+    }
+  }
+
+  tab.finger_up()
+}
+
+const afternoon = [13, 14, 15, 16, 17, 18, 19, 20, 21, 22]
+
+test "a finger's sweep along a low level draws that level" {
+  tab = open_phone()
+  slide_finger(tab, [(14, 30), (21, 30)])
+  expect levels(tab, "release", afternoon) == [0, 30, 30, 30, 30, 30, 30, 30, 30, 0]
+  expect tab.texts(css("#dark, #at-risk, #water-left"))
+    == ["1,445,000", "every period is covered", "40 of 360 MWh left"]
+  tab.click("Undo")
+  expect releases(tab) == opening_releases(7, 16) and tab.is_disabled("Undo")
+}
+
+test "a mouse's sweep along a low level draws that level" {
+  tab = open_tab("/")
+  tab.resize(1366, 768)
+  drag(tab, "#water", (14, 15), (21, 15))
+  expect levels(tab, "release", afternoon) == [0, 15, 15, 15, 15, 15, 15, 15, 15, 0]
+  expect tab.texts(css("#dark, #at-risk, #water-left"))
+    == ["1,492,000", "11,771 person-hours at risk", "160 of 360 MWh left"]
+}
+
+test "within one hour, a finger near the curve picks it up without a jump" {
+  tab = open_phone()
+  slide_finger(tab, [(17, 75)])
+  expect levels(tab, "release", [17]) == [60]
+  slide_finger(tab, [(17, 75), (17, 105)])
+  expect levels(tab, "release", [17]) == [90] and dark(tab) == "1,466,000"
 }
 
 test "lowering one hour gives its water back" {
