@@ -54,9 +54,18 @@ spec fn keeps_shape(curve: Curve, plan: Plan, before: Plan) -> Bool {
   }
 }
 
+// Whether an open hour's water is at a point, to the nearest step, or as high as the store allows.
+spec fn has_water_at(plan: Plan, point: Point) -> Bool {
+  gap = point.mw.clamp(0, Curve.release.limit) - plan.reservoir.releases[point.hour]
+  plan.is_locked(point.hour) or gap.abs() <= step_mw / 2 or (gap > 0 and plan.reservoir.left() == 0)
+}
+
 pub fn Stroke.move_to(edit self, point: Point) {
   claim @before == old @before and @curve == old @curve
   claim if @is_whole { keeps_shape(@curve, @plan, @before) }
+  claim if @curve == :release and not @is_whole and point.hour != old @last.hour {
+    has_water_at(@plan, point)
+  }
 
   if @is_whole { @lift(snapped(point.mw - @first.mw)) } else { @draw_to(point) }
   @last = point

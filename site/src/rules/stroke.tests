@@ -27,6 +27,54 @@ test "a sweep of water stops where the store runs out" {
   expect stroke.plan.reservoir.releases[..5] == [50, 50, 30, 0, 0]
 }
 
+// A store of 1,000 MWh has room for 40 MW all day.
+type LowLevel = Int where 0 <= it <= 40
+
+test "once a sweep of water leaves its first hour, each hour is where the pointer last was" (
+  first: Hour,
+  pressed: LowLevel,
+  offset: i8,
+  moves: List<(Hour, LowLevel)>,
+) {
+  var stroke = Stroke(
+    flat_plan(460, stored: 1000),
+    :release,
+    Point { hour: first, mw: pressed },
+    offset: offset,
+  )
+  var (last_hour, last_mw) = (first, pressed)
+  var has_left = false
+  for (hour, mw) in moves {
+    stroke.move_to(Point { hour, mw })
+    levels = stroke.plan.reservoir.releases
+    has_left = has_left or hour != first
+    expect (levels[hour] - if has_left { mw } else { (mw + offset).clamp(0, 120) }).abs() <= 2
+    if hour != last_hour { expect (levels[last_hour] - last_mw).abs() <= 2 }
+    (last_hour, last_mw) = (hour, mw)
+  }
+}
+
+test "whatever the store and the lock, a sweep of water is the same however near it began" (
+  locked: LockedSketch,
+  hours: (Hour, Hour),
+  levels: (i8, i8),
+  offset: i8,
+) {
+  if hours.0 == hours.1 { return }
+  (from, to) = (Point { hour: hours.0, mw: levels.0 }, Point { hour: hours.1, mw: levels.1 })
+  var picked_up = Stroke(locked.plan(), :release, from, offset: offset)
+  picked_up.move_to(to)
+  var drawn = Stroke(locked.plan(), :release, from)
+  for point in [from, to] { drawn.move_to(point) }
+  expect picked_up.plan == drawn.plan
+}
+
+test "a sweep of the upper chart keeps its distance from the pointer in every hour" {
+  var stroke = Stroke(flat_plan(460), :demand, Point { hour: 3, mw: 490 }, offset: 10)
+  stroke.move_to(Point { hour: 5, mw: 590 })
+  expect stroke.plan.demand[3..6] == [500, 550, 600]
+}
+
 test "a whole curve that's pushed into the ceiling gets its shape back" {
   var plan = flat_plan(460)
   plan.demand[12] = 700
