@@ -7,7 +7,8 @@ It's written in Stet, and runs in the browser with no server. Stet's pages are e
 ## Using it
 
 - **Drag a dot** on a curve, or sweep sideways to redraw several hours. Shift moves the whole curve, as far as the store allows for the water. With the keys, Tab to a curve and use the arrows. A drag goes on outside its chart, but a press on a scale changes nothing, and a swipe from one scrolls.
-- **Draw on the water chart** to release the reservoir. The bars under it show what each hour's water spares, and what 40 MWh more would, and the hour that's picked has its figures written out. A "!" marks an hour where more water would worsen the shortfall, and its bar can still be pressed. "Release it" takes the best of the unmarked hours, and "Spend it for me" searches for a better curve.
+- **Draw on the water chart** to release the reservoir. A press near the curve picks it up without a jump. Once a drag leaves the hour where it began, it draws the level under the pointer, in that first hour too, which gets the level where the pointer last was in it.
+- **The bars** under the water chart show what each hour's water spares, and what 40 MWh more would, and the hour that's picked has its figures written out. A "!" marks an hour where more water would worsen the shortfall, and its bar can still be pressed. "Release it" takes the best of the unmarked hours, and "Spend it for me" searches for a better curve.
 - **"Earlier" and "Later"** move each release by an hour, even if the day gets worse. Water doesn't leave the day, so "Earlier" is disabled while there's water at 00:00, "Later" while there's water at 23:00, and both while none is released. A press that disables its own button hands the focus to the other.
 - **Press a block's name** in the timetable to protect it. The sliders set the store, the surge, the longest turn and the rest after one.
 - **Pick a time, or play the day,** to see the town's lights and the sum for that half hour.

@@ -14,8 +14,8 @@ pub fn nearest(plan: Plan, curves: [Curve], point: Point) -> (Curve, Int)? {
 }
 
 // `offset` is how far above the pointer the curve was when it was picked up. Keeping that stops the
-// curve from jumping. A stroke that's `is_whole` lifts the whole curve, and any other redraws the
-// hours that it crosses.
+// curve from jumping, but the water keeps it only until the pointer leaves the first hour. A stroke
+// that's `is_whole` lifts the whole curve, and any other redraws the hours that it crosses.
 pub type Stroke {
   pub readonly curve: Curve,
   pub readonly plan: Plan,
@@ -93,6 +93,11 @@ fn Stroke.lift(edit self, by_mw: Int) {
 
 // A quick pointer skips hours, so those are filled in along a straight line.
 fn Stroke.draw_to(edit self, point: Point) {
+  if @curve == :release and point.hour != @last.hour {
+    @offset = 0
+    @curve.set(edit @plan, @last.hour, snapped(@last.mw))
+  }
+
   distance = (point.hour - @last.hour).abs()
   direction = if point.hour < @last.hour { -1 } else { 1 }
   for step in 1..distance {
