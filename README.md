@@ -58,6 +58,7 @@ These are **proved** of changes to the plan:
 - The next day keeps the demand, the supply, and the latest terms and protection. It starts unlocked, with just the water that was left, none of it released, and with each block's minutes, turn and rest as they stood at midnight.
 - The store stops at exactly the water in locked hours. If it's made too small for the open hours' releases, each shrinks in proportion to what remains, rounded down to a whole megawatt. Otherwise they stay as they were.
 - Setting a level or dragging a curve changes nothing but that curve. A curve that's moved whole keeps its shape in the open hours, except where it meets a limit.
+- When a drag of the water without Shift enters another open hour, that hour gets the level under the pointer, to within 2 MW, or as much as its limit and the store allow. The first hour, those that a quick pointer skips, and finding the level from the pointer's place are only tested.
 - The water can be moved exactly when the open hours have some, and none of it would leave the day or enter a locked hour. A move puts each open hour's release in the hour before or after, and leaves 0 where nothing moves in. It changes nothing else, and never how much is released or left.
 - After any move, the opposite one can be made, and brings back the same plan, and so the same timetable.
 - "Spend it for me" changes only the open hours' releases. It never raises the person-hours at risk, and raises those in the dark only to lower those at risk. It can lengthen the time that's short.
@@ -83,7 +84,9 @@ The proofs cover the calculations in rules/, and not the page that takes your in
 These are **only tested**:
 
 - The sum that explains each period, and that it adds up as it's shown. The timetable and its person-hours are also compared with a slow, plain scheduler on generated plans, and the timetable for three days on end, and through up to five locks.
-- Everything that's shown, including the marks on short periods and on the bars. Each turn and shortfall is read back from the timeline, the list and the CSV, and compared with that scheduler, and so is each row of "Changes". Chromium checks a few days' layout, and no test looks at the colors.
+- Everything that's shown, including the marks on short periods and on the bars. Each turn and shortfall is read back from the timeline, the list and the CSV, and compared with that scheduler, and so is each row of "Changes". Chromium checks a few days' layout.
+- That the names, the totals, the bars, and each turn and shortfall in the list can be made out on paper and in high contrast, going by the pixels of three days. The ordinary screen is checked in the same way, but for its bars. Paper and high contrast are emulated, and no test checks where a sheet ends.
+- That a press or a slide after a typed level does what it would after Enter, by mouse and by finger, for each slider and most kinds of button. That no click or touch on a scale changes the plan, even with a broad fingertip.
 - That a turn of two hours or more shows its times on a screen of 1366 by 768, and that notices leave the sum's three fields clear on screens from 320 to 1920 pixels wide.
 - That each control changes the right part of the plan, that a typed level is entered, where a drag puts a curve, that "Earlier" and "Later" are disabled when the water can't move, where the focus goes, "Unlock", Undo, saving, two fingers, and two tabs at once.
 - That "Spend it for me" finds a better curve. It may miss the best of all.
@@ -112,5 +115,7 @@ A saved plan is **checked each time it's read**. If it overdraws its reservoir, 
 | rules/ | The model, with no vars or views. Start with promises.stet, rotation.stet, timetable.stet and lock.stet. The plain scheduler is plain.tests |
 | desk.stet, moment.stet, entry.stet, advice.stet | The state: the plan and its history, the time of day, a level that's being typed, and what the water is worth |
 | views/ | A file for each part of the page, beside its styles and its page tests |
+
+The scripts in test/ drive the built page in Chromium, for what a page test can't do: a broad fingertip, and reading pixels.
 
 It uses Stet's look, icons, data table, undo, tabs, menus, dialog, toasts, tooltips and shortcuts. The timeline isn't a data table, since it's a drawing that has to line up with the charts. The two lists beside it are.
