@@ -15,7 +15,7 @@ It's written in Stet, and runs in the browser with no server. Stet's pages are e
 - **"Next day"** carries over each block's minutes and the water that's left. The timetable can be read as a list, or downloaded as CSV.
 - **Print it** to pin it up. Paper is white and the same with or without backgrounds, keeps the timeline on one sheet, and leaves out the stripe at the time that's picked. Paper and high contrast both show the names, the totals, the bars, and every turn and shortfall.
 
-A level that you type in the sum is entered by Enter, or as soon as you use anything else, which then acts as if Enter had come first. So a button that the level would enable can be pressed already. A drag goes by the chart as it was when you pressed it, even if the page or the scale then moves.
+A level that you type in the sum is entered by Enter, or as soon as you use anything else, which then acts as if Enter had come first. So a button that the level would enable can be pressed already, and a press on the level's old dot picks it up. A drag goes by the chart as it was when you pressed it, even if the page or the scale then moves.
 
 The plan is kept in the browser, and the last 1,000 changes can be undone until you reload or another tab changes it.
 

@@ -73,7 +73,11 @@ fn stroke(tab: BrowserTab, hand: Hand, target: Str, points: [(F64, F64)]) {
 fn press(tab: BrowserTab, hand: Hand, control: Str) {
   if tab.attribute(control, "disabled") is not none { return press(tab, hand, css("h1")) }
   box = tab.bounding_box(control)
-  stroke(tab, hand, control, [(box.width * 0.8, box.height * 0.8)])
+
+  // On the water chart, this is near the curve at 19:00, but clear of its dot, which is a control
+  // too.
+  depth = if control == css("#water") { 0.95 } else { 0.8 }
+  stroke(tab, hand, control, [(box.width * 0.8, box.height * depth)])
 }
 
 // What the page shows, what it has downloaded, and each plan that Undo goes back through.
@@ -107,6 +111,7 @@ fn expect_every_press_to_count(hand: Hand, width: Int, typing: Typing) {
     "Protect Northgate",
     css("#lock"),
     css("#water"),
+    "Water at 19:00",
     "Move the water an hour later",
     "Release more at 17:00",
     "Release it",

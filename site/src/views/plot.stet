@@ -11,6 +11,7 @@ import ./steps
 // How close a press has to be to a curve to pick it up, in pixels.
 const mouse_reach = 14.0
 const finger_reach = 24.0
+const dot_radius = 5.0
 
 // There's only one stroke at a time, so while this pointer is down, every plot ignores the others.
 var pointer: Int? = none
@@ -53,16 +54,23 @@ pub view Plot(
     }
   }
 
+  fn dot_under(event: PointerEvent) -> (Curve, Int)? {
+    (curve, offset) = try curve_in_reach(event)
+    across = event.x - event.width * share_of_day(point_of(event).hour * 2 + 1) / 100.0
+    up = F64(offset) * event.height / F64(@scale)
+    if max(across.abs(), up.abs()) <= dot_radius { (curve, offset) } else { none }
+  }
+
   fn press(event: PointerEvent) {
     if event.button != 0 or @pointer is not none or is_on_scale(event) { return }
     @pointer = event.id
     @pressed = Frame { top, y: event.client_y - event.y }
 
-    // A level that's being typed can move the very dot that was aimed at.
-    aimed_at = curve_in_reach(event)
+    // A dot that's pressed is picked up, even if a level that's being typed then moves it.
+    dot = dot_under(event)
     moment.go_to(period_at(event))
     point = point_of(event)
-    if (aimed_at else curve_in_reach(event)) is some((curve, offset)) {
+    if (dot else curve_in_reach(event)) is some((curve, offset)) {
       desk.begin_stroke(Stroke(desk.plan, curve, point, offset: offset, is_whole: event.shift))
     } else if is_canvas {
       desk.begin_stroke(Stroke(desk.plan, curves[0], point, is_whole: event.shift))
