@@ -8,6 +8,7 @@ pub live released = worth.of_released(desk.plan)
 pub live next_lots = worth.of_next_lot(desk.plan)
 pub live best_released = worth.best(@released)
 pub live best_next = worth.best(@next_lots)
+
 pub live can_release = (@best_next is not none and not desk.is_searching)
   or (entry.next_plan is some(next) and worth.best(worth.of_next_lot(next)) is not none)
 

@@ -33,6 +33,7 @@ pub view Timeline() {
       }
     </div>
   </div>
+
   // This takes clicks, or a browser would give a tap on "00:00" to the last block's name.
   <div role="presentation" on.click={}><HourScale/></div>
 }
