@@ -7,7 +7,7 @@ with test_tabs
 test "a whole sweep is one step to undo and redo" {
   tab = open_tab("/")
   expect tab.is_disabled("Undo") and tab.is_disabled("Redo")
-  drag(tab, "#power", (0, 480), (2, 280))
+  drag(tab, "#power", [(0, 480), (2, 280)])
   tab.click("Undo")
   expect levels(tab, "supply", [1, 2]) == [480, 480] and tab.is_disabled("Undo")
   tab.press("ctrl+shift+z")

@@ -1,7 +1,7 @@
 import json
 import test_tabs { BrowserTab, becomes_true, css, open_tab }
 import ./rules/scenarios { Scenario }
-import ./views/gestures { levels, open_phone, open_touch_tab, pick }
+import ./views/gestures { Hand, levels, open_phone, open_touch_tab, pick, press_over, stroke }
 
 with test_tabs
 
@@ -36,8 +36,6 @@ test "a tap on the lock counts after a level is typed" {
   expect tab.is_visible("No times have changed.")
 }
 
-type Hand = mouse | finger
-
 // Each of these moves the page when it's entered. Freeing the water at 23:00 also enables buttons.
 table Typing | hour: Int | water: Str | water_at_23: Int {
   spends     | 22        | "120"      | 0
@@ -52,21 +50,6 @@ fn open_tall(hand: Hand, width: Int) -> BrowserTab {
   tab.set_reduced_motion(true)
   tab.set_frame_rate(4)
   tab
-}
-
-// Goes down at the first point, and comes up at the last.
-fn stroke(tab: BrowserTab, hand: Hand, target: Str, points: [(F64, F64)]) {
-  (x, y) = points[0]
-  if hand == :finger {
-    tab.finger_down(target, x, y)
-    for point in points[1..] { tab.finger_move(target, point.0, point.1) }
-    tab.finger_up()
-  } else {
-    tab.point_at(target, x, y)
-    tab.pointer_down()
-    for point in points[1..] { tab.point_at(target, point.0, point.1) }
-    tab.pointer_up()
-  }
 }
 
 // A test can't press a control that's disabled, so it presses something else that does nothing.
@@ -172,15 +155,13 @@ test "a tap on a chart doesn't land on the button that takes the chart's place" 
   tab = open_tall(:finger, 320)
   tab.type("Demand in this hour", "800")
   chart = tab.bounding_box(css("#water"))
-  tab.finger_down(css("#water"), chart.width * 2.5 / 24.0, 1.0)
-  tab.finger_up()
+  stroke(tab, :finger, css("#water"), [(chart.width * 2.5 / 24.0, 1.0)])
   expect tab.bounding_box("Move the water an hour earlier").overlaps(chart)
   expect levels(tab, "release", [1, 2, 7]) == [0, 120, 20]
 }
 
 fn press_mark(tab: BrowserTab, hand: Hand, mark: Str) {
-  box = tab.bounding_box(css(mark))
-  stroke(tab, hand, css("html"), [(box.x + box.width / 2.0, box.y + box.height / 2.0)])
+  press_over(tab, hand, css(mark))
   expect tab.count(css(mark)) == 0
 }
 

@@ -22,18 +22,50 @@ pub fn open_phone() -> BrowserTab {
   tab
 }
 
-// Points at a level in the middle of an hour. The plot is "#power" or "#water".
-pub fn aim(tab: BrowserTab, plot: Str, hour: Int, mw: Int) {
-  box = tab.bounding_box(css(plot))
-  top = if plot == "#water" { 120.0 } else { 800.0 }
-  tab.point_at(css(plot), box.width * (F64(hour) + 0.4) / 24.0, box.height * (1.0 - F64(mw) / top))
+pub type Hand = mouse | finger
+
+// Goes down at the first point, and comes up at the last. Every whole press is made by this.
+pub fn stroke(tab: BrowserTab, hand: Hand, target: Str, points: [(F64, F64)]) {
+  (x, y) = points[0]
+  if hand == :finger {
+    tab.finger_down(target, x, y)
+    for point in points[1..] { tab.finger_move(target, point.0, point.1) }
+    tab.finger_up()
+  } else {
+    tab.point_at(target, x, y)
+    tab.pointer_down()
+    for point in points[1..] { tab.point_at(target, point.0, point.1) }
+    tab.pointer_up()
+  }
 }
 
-pub fn drag(tab: BrowserTab, plot: Str, from: (Int, Int), to: (Int, Int)) {
-  aim(tab, plot, from.0, from.1)
-  tab.pointer_down()
-  aim(tab, plot, to.0, to.1)
-  tab.pointer_up()
+// Where the middle of something is on the whole page.
+pub fn middle_of(tab: BrowserTab, target: Str) -> (F64, F64) {
+  (box, page) = (tab.bounding_box(target), tab.bounding_box(css("html")))
+  (box.x + box.width / 2.0 - page.x, box.y + box.height / 2.0 - page.y)
+}
+
+// Presses where something is drawn, as a person does, even if another element takes the press.
+pub fn press_over(tab: BrowserTab, hand: Hand, target: Str) {
+  stroke(tab, hand, css("html"), [middle_of(tab, target)])
+}
+
+// Where a level is drawn, near the middle of an hour. The plot is "#power" or "#water".
+fn place_in(tab: BrowserTab, plot: Str, hour: Int, mw: Int) -> (F64, F64) {
+  box = tab.bounding_box(css(plot))
+  top_mw = if plot == "#water" { 120.0 } else { 800.0 }
+  (box.width * (F64(hour) + 0.4) / 24.0, box.height * (1.0 - F64(mw) / top_mw))
+}
+
+// Each point is an hour and a level.
+pub fn drag(tab: BrowserTab, plot: Str, points: [(Int, Int)], hand: Hand = :mouse) {
+  stroke(tab, hand, css(plot), points.map(((hour, mw)) => place_in(tab, plot, hour, mw)))
+}
+
+// Only moves the mouse, for a test that does something in the middle of a drag.
+pub fn aim(tab: BrowserTab, plot: Str, hour: Int, mw: Int) {
+  (x, y) = place_in(tab, plot, hour, mw)
+  tab.point_at(css(plot), x, y)
 }
 
 pub fn levels(tab: BrowserTab, curve: Str, hours: [Int]) -> List<Int> {

@@ -1,5 +1,5 @@
 import test_tabs { BrowserTab, css, open_tab, wait }
-import ./gestures { levels, open_touch_tab }
+import ./gestures { Hand, levels, open_touch_tab, stroke }
 
 with test_tabs
 
@@ -63,8 +63,7 @@ test "what isn't a number changes nothing" {
 test "a touch doesn't enter the start of something that isn't a number" {
   tab = open_touch_tab()
   tab.type("Supply in this hour", "4.5")
-  tab.finger_down("Time of day", 20.0, 5.0)
-  tab.finger_up()
+  stroke(tab, :finger, "Time of day", [(20.0, 5.0)])
   expect tab.value("Supply in this hour") == "480" and tab.is_disabled("Undo")
 }
 
@@ -101,30 +100,21 @@ test "a block that has just got its power back isn't next in line" {
 test "a typed level isn't lost when a finger picks another time" {
   tab = open_touch_tab()
   tab.type("Supply in this hour", "555")
-  tab.finger_down("Time of day", 20.0, 5.0)
-  tab.finger_up()
+  stroke(tab, :finger, "Time of day", [(20.0, 5.0)])
   expect tab.texts(css(".ledger h2")) == ["The sum for 01:30–02:00"]
   expect levels(tab, "supply", [1, 19]) == [480, 555]
 }
 
 test "whatever changes the hour, a typed level is saved for its own hour and no other" {
   target = each(css("#power"), css("#water"), css("#worth-0"), css(".overlay"), "Time of day")
-  is_touch = each(false, true)
-  tab = if is_touch { open_touch_tab() } else { open_tab("/") }
+  hand = each(Hand.all)
+  tab = if hand == :finger { open_touch_tab() } else { open_tab("/") }
   hours = List.filled_by(24, hour => hour)
   var expected = levels(tab, "supply", hours)
   expected[19] = 555
 
   tab.type("Supply in this hour", "555")
-  if is_touch {
-    tab.finger_down(target, 10.0, 10.0)
-    tab.finger_up()
-  } else {
-    tab.point_at(target, 10.0, 10.0)
-    tab.pointer_down()
-    tab.pointer_up()
-  }
-
+  stroke(tab, hand, target, [(10.0, 10.0)])
   expect tab.value("Supply in this hour") == "480"
   tab.reload()
   expect levels(tab, "supply", hours) == expected

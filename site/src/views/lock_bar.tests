@@ -1,7 +1,7 @@
 import json
 import test_tabs { BrowserTab, css, open_tab, wait }
 import ../rules/scenarios { Scenario }
-import ./gestures { aim, drag, levels, lock_before, open_locked, open_touch_tab, pick, set_supply }
+import ./gestures { drag, levels, lock_before, open_locked, open_touch_tab, pick, stroke }
 
 with test_tabs
 
@@ -86,11 +86,11 @@ test "the keys and the clock go through locked hours, and change only open ones"
 
 test "a sweep and a drag with Shift move only the open hours" {
   tab = open_locked(14)
-  drag(tab, "#power", (10, 510), (16, 210))
+  drag(tab, "#power", [(10, 510), (16, 210)])
   expect levels(tab, "supply", [10, 11, 12, 13, 14, 15, 16, 17])
     == [510, 560, 580, 580, 310, 260, 210, 400]
   tab.key_down("shift")
-  drag(tab, "#water", (17, 60), (17, 0))
+  drag(tab, "#water", [(17, 60), (17, 0)])
   expect levels(tab, "release", [7, 8, 9, 16, 17, 18, 19]) == [20, 40, 20, 0, 0, 0, 0]
   expect tab.texts(css("#water-left")) == ["280 of 360 MWh left"]
 }
@@ -117,9 +117,7 @@ test "a finger that pulls the store past the locked water leaves it at exactly t
   tab.press_in("Water at 03:00", "up")
   pick(tab, 14)
   tab.tap("Lock before 14:00")
-  tab.finger_down("Stored water", 60.0, 8.0)
-  for x in [30.0, 12.0, 1.0] { tab.finger_move("Stored water", x, 8.0) }
-  tab.finger_up()
+  stroke(tab, :finger, "Stored water", [60.0, 30.0, 12.0, 1.0].map(x => (x, 8.0)))
   expect tab.texts(css("#water-left")) == ["0 of 85 MWh left"] and tab.value("Stored water") == "90"
   tab.reload()
   expect tab.texts(css("#water-left")) == ["0 of 85 MWh left"]

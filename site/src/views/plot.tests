@@ -17,7 +17,7 @@ test "the timetable follows the supply while it's being dragged" {
 
 test "a sweep redraws the hours that it crosses, and only on its own curve" {
   tab = open_tab("/")
-  drag(tab, "#power", (0, 360), (3, 660))
+  drag(tab, "#power", [(0, 360), (3, 660)])
   expect levels(tab, "demand", [0, 1, 2, 3, 4]) == [360, 460, 560, 660, 325]
   expect levels(tab, "supply", [1, 2]) == [480, 480]
 }
@@ -25,16 +25,14 @@ test "a sweep redraws the hours that it crosses, and only on its own curve" {
 test "a drag with Shift held moves the whole curve" {
   tab = open_tab("/")
   tab.key_down("shift")
-  drag(tab, "#power", (2, 480), (2, 580))
+  drag(tab, "#power", [(2, 480), (2, 580)])
   expect levels(tab, "supply", [0, 12, 19]) == [580, 680, 500]
 }
 
 test "a click on a curve, or a drag that misses both, changes nothing" {
   tab = open_tab("/")
-  aim(tab, "#power", 2, 490)
-  tab.pointer_down()
-  tab.pointer_up()
-  drag(tab, "#power", (2, 100), (3, 480))
+  drag(tab, "#power", [(2, 490)])
+  drag(tab, "#power", [(2, 100), (3, 480)])
   expect levels(tab, "supply", [2, 3]) == [480, 480] and levels(tab, "demand", [2, 3]) == [320, 315]
 }
 
@@ -101,6 +99,6 @@ fn curves_after_touch(plot: Str, height: F64, other: Str?) -> List<Text> {
 
 test "a dot at zero can be picked up by its lower half, and dragged past the top" {
   tab = open_tab("/")
-  drag(tab, "#water", (2, -3), (2, 200))
+  drag(tab, "#water", [(2, -3), (2, 200)])
   expect levels(tab, "release", [2]) == [120]
 }

@@ -1,5 +1,5 @@
 import test_tabs { css, open_tab }
-import ./gestures { levels, open_touch_tab }
+import ./gestures { levels, open_touch_tab, stroke }
 
 with test_tabs
 
@@ -45,11 +45,7 @@ test "a slider that's pulled away and back saves what it shows" {
   tab.press_in("Water at 03:00", "up")
   tab.click("Next day")
   thumb = 8.0 + (tab.bounding_box("Stored water").width - 16.0) * 0.12
-  tab.point_at("Stored water", thumb, 8.0)
-  tab.pointer_down()
-  tab.point_at("Stored water", thumb + 40.0, 8.0)
-  tab.point_at("Stored water", thumb, 8.0)
-  tab.pointer_up()
+  stroke(tab, :mouse, "Stored water", [thumb, thumb + 40.0, thumb].map(x => (x, 8.0)))
   expect tab.texts(css("#water-left")) == ["120 of 120 MWh left"]
   tab.reload()
   expect tab.texts(css("#water-left")) == ["120 of 120 MWh left"]
@@ -58,9 +54,7 @@ test "a slider that's pulled away and back saves what it shows" {
 test "scrolling a phone from the store's slider leaves the store alone" {
   tab = open_touch_tab()
   tab.resize(390, 700)
-  tab.finger_down("Stored water", 120.0, 8.0)
-  tab.finger_move("Stored water", 120.0, -100.0)
-  tab.finger_up()
+  stroke(tab, :finger, "Stored water", [(120.0, 8.0), (120.0, -100.0)])
   expect tab.texts(css("#water-left")) == ["120 of 360 MWh left"] and tab.is_disabled("Undo")
 }
 

@@ -1,4 +1,5 @@
 import test_tabs { css, open_tab, wait }
+import ./gestures { stroke }
 
 with test_tabs
 
@@ -41,8 +42,6 @@ test "going to a field stops the clock, so the hour can't change under what's ty
 
 test "a press on the timetable goes to that time" {
   tab = open_tab("/")
-  tab.point_at(css(".overlay"), tab.bounding_box(css(".overlay")).width * 0.51, 10.0)
-  tab.pointer_down()
-  tab.pointer_up()
+  stroke(tab, :mouse, css(".overlay"), [(tab.bounding_box(css(".overlay")).width * 0.51, 10.0)])
   expect tab.texts(css(".town h2")) == ["12:00"]
 }

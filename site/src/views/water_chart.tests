@@ -6,33 +6,18 @@ with test_tabs
 test "drawing more water than there is stops when the reservoir is empty" {
   tab = open_tab("/")
   expect tab.texts(css("#water-left")) == ["120 of 360 MWh left"]
-  drag(tab, "#water", (0, 50), (4, 50))
+  drag(tab, "#water", [(0, 50), (4, 50)])
   expect levels(tab, "release", [0, 1, 2, 3, 4]) == [50, 50, 20, 0, 0]
   expect tab.texts(css("#water-left")) == ["0 of 360 MWh left"]
   expect tab.texts(css("#best-next")) == ["No water is left. Lower one hour to raise another."]
   expect tab.is_disabled("Release it")
 }
 
-// Puts a finger on the chart at the first hour and level, and lifts it at the last.
-fn slide_finger(tab: BrowserTab, points: [(Int, Int)]) {
-  box = tab.bounding_box(css("#water"))
-  for index, (hour, mw) in points {
-    (x, y) = (box.width * (F64(hour) + 0.5) / 24.0, box.height * (1.0 - F64(mw) / 120.0))
-    if index == 0 {
-      tab.finger_down(css("#water"), x, y)
-    } else {
-      tab.finger_move(css("#water"), x, y)
-    }
-  }
-
-  tab.finger_up()
-}
-
 const afternoon = [13, 14, 15, 16, 17, 18, 19, 20, 21, 22]
 
 test "a finger's sweep along a low level draws that level" {
   tab = open_phone()
-  slide_finger(tab, [(14, 30), (21, 30)])
+  drag(tab, "#water", [(14, 30), (21, 30)], hand: :finger)
   expect levels(tab, "release", afternoon) == [0, 30, 30, 30, 30, 30, 30, 30, 30, 0]
   expect tab.texts(css("#dark, #at-risk, #water-left"))
     == ["1,445,000", "every period is covered", "40 of 360 MWh left"]
@@ -43,7 +28,7 @@ test "a finger's sweep along a low level draws that level" {
 test "a mouse's sweep along a low level draws that level" {
   tab = open_tab("/")
   tab.resize(1366, 768)
-  drag(tab, "#water", (14, 15), (21, 15))
+  drag(tab, "#water", [(14, 15), (21, 15)])
   expect levels(tab, "release", afternoon) == [0, 15, 15, 15, 15, 15, 15, 15, 15, 0]
   expect tab.texts(css("#dark, #at-risk, #water-left"))
     == ["1,492,000", "11,771 person-hours at risk", "160 of 360 MWh left"]
@@ -51,15 +36,15 @@ test "a mouse's sweep along a low level draws that level" {
 
 test "within one hour, a finger near the curve picks it up without a jump" {
   tab = open_phone()
-  slide_finger(tab, [(17, 75)])
+  drag(tab, "#water", [(17, 75)], hand: :finger)
   expect levels(tab, "release", [17]) == [60]
-  slide_finger(tab, [(17, 75), (17, 105)])
+  drag(tab, "#water", [(17, 75), (17, 105)], hand: :finger)
   expect levels(tab, "release", [17]) == [90] and dark(tab) == "1,466,000"
 }
 
 test "lowering one hour gives its water back" {
   tab = open_tab("/")
-  drag(tab, "#water", (17, 60), (17, 15))
+  drag(tab, "#water", [(17, 60), (17, 15)])
   expect tab.texts(css("#water-left")) == ["165 of 360 MWh left"]
 }
 
@@ -73,7 +58,7 @@ test "the tank is as full as the share of water that's left" {
 test "lifting the whole curve further than the store allows lifts every hour alike" {
   tab = open_tab("/")
   tab.key_down("shift")
-  drag(tab, "#water", (17, 60), (17, 80))
+  drag(tab, "#water", [(17, 60), (17, 80)])
   expect levels(tab, "release", [0, 5, 6, 17, 23]) == [5, 5, 5, 65, 5]
 }
 

@@ -4,7 +4,7 @@ import ../rules/plan { Plan }
 import ../rules/samples { flat_plan }
 import ../rules/scenarios { Scenario }
 import ../rules/town { Block }
-import ./gestures { levels, lock_before, open_locked, open_plan, pick }
+import ./gestures { levels, lock_before, open_locked, open_plan, pick, stroke }
 
 with test_tabs
 
@@ -302,9 +302,7 @@ test "a drought that's locked gets no water before the lock" {
   expect advice_of(tab)[0]
     == "16:00 is the best hour for more water. Adding 40 MWh spares 69,000 person-hours."
   expect tip(tab, 0) == "00:00. This hour is locked."
-  tab.point_at(css("#worth-0"), 10.0, 10.0)
-  tab.pointer_down()
-  tab.pointer_up()
+  stroke(tab, :mouse, css("#worth-0"), [(10.0, 10.0)])
   expect tab.texts(css("#water-left, .reading"))
     == ["120 of 120 MWh left", "00:00. This hour is locked."]
 
