@@ -1,6 +1,8 @@
 import json
 import test_tabs { BrowserTab, css, open_tab, wait }
-import ./views/gestures { aim, drag, levels, pick }
+import ./views/gestures {
+  aim, drag, levels, load_scenario, open_scenario, pick, save_plan, save_text, saved_text,
+}
 
 with test_tabs
 
@@ -36,8 +38,7 @@ test "a change that changes nothing isn't a step" {
 test "loading a scenario can be undone" {
   tab = open_tab("/")
   tab.press_in("Demand at 19:00", "up")
-  tab.click("Scenarios")
-  tab.click("Heat wave")
+  load_scenario(tab, "Heat wave")
   expect levels(tab, "demand", [19]) == [690]
   tab.press("ctrl+z")
   expect levels(tab, "demand", [19]) == [715]
@@ -63,10 +64,10 @@ test "two tabs share the plan, and neither can undo the other's work" {
 test "a saved plan that overdraws its reservoir isn't used" {
   tab = open_tab("/")
   text = json.encode(Scenario.breakdown.plan())
-  tab.store(:local, "blackout-turns", text.replace(`"stored":360`, `"stored":240`))
+  save_text(tab, text.replace(`"stored":360`, `"stored":240`))
   tab.reload()
   expect tab.texts(css("#water-left")) == ["0 of 240 MWh left"]
-  tab.store(:local, "blackout-turns", text.replace(`"stored":360`, `"stored":239`))
+  save_text(tab, text.replace(`"stored":360`, `"stored":239`))
   tab.reload()
   expect tab.texts(css("#water-left")) == ["120 of 360 MWh left"]
 }
@@ -83,9 +84,7 @@ test "the search clears the shortfall, says what it did, and is one step to undo
 }
 
 test "the search says when it finds nothing" {
-  tab = open_tab("/")
-  tab.click("Scenarios")
-  tab.click("Ordinary day")
+  tab = open_scenario("Ordinary day")
   tab.click("Spend it for me")
   wait(2s)
   expect tab.is_visible("No better way to spend the water was found.")
@@ -112,20 +111,16 @@ test "a change in the middle of a search stops it, and isn't overwritten" {
 test "a saved plan whose minutes would overflow isn't used" {
   tab = open_tab("/")
   text = json.encode(Scenario.breakdown.plan())
-  tab.store(:local, "blackout-turns", text.replace(`"minutes_off":0`, `"minutes_off":1000000000`))
+  save_text(tab, text.replace(`"minutes_off":0`, `"minutes_off":1000000000`))
   tab.reload()
   expect tab.texts(css("#row-hillcrest .minutes")) == ["1000000240 minutes off"]
-  tab.store(
-    :local,
-    "blackout-turns",
-    text.replace(`"minutes_off":0`, `"minutes_off":72057594037927935`),
-  )
+  save_text(tab, text.replace(`"minutes_off":0`, `"minutes_off":72057594037927935`))
   tab.reload()
   expect tab.texts(css("#row-hillcrest .minutes")) == ["240 minutes off"]
 }
 
 fn saved_plan(tab: BrowserTab) -> Plan {
-  text = tab.stored(:local, "blackout-turns") else return Scenario.breakdown.plan()
+  text = saved_text(tab) else return Scenario.breakdown.plan()
   json.try_decode<Plan>(text) else panic("what was saved can't be read")
 }
 
@@ -144,7 +139,7 @@ test "a drag doesn't overwrite what another tab saves before it ends" {
   aim(tab, "#power", 2, 480)
   tab.pointer_down()
   aim(tab, "#power", 2, 200)
-  tab.store(:local, "blackout-turns", json.encode(Scenario.drought.plan()))
+  save_plan(tab, Scenario.drought.plan())
   tab.pointer_up()
   expect saved_plan(tab) == Scenario.drought.plan()
 }
@@ -152,7 +147,7 @@ test "a drag doesn't overwrite what another tab saves before it ends" {
 test "a saved plan that breaks a limit isn't used" {
   tab = open_tab("/")
   text = json.encode(Scenario.drought.plan())
-  tab.store(:local, "blackout-turns", text)
+  save_text(tab, text)
   expect tab.texts(css("#water-left")) == ["120 of 120 MWh left"]
   (good, bad) = each(
     (`"releases":[0,0`, `"releases":[120,-120`),
@@ -160,7 +155,7 @@ test "a saved plan that breaks a limit isn't used" {
     (`"streak":240`, `"streak":0`),
     (`"is_protected":[false,`, `"is_protected":[`),
   )
-  tab.store(:local, "blackout-turns", text.replace(good, bad))
+  save_text(tab, text.replace(good, bad))
   expect tab.texts(css("#water-left")) == ["120 of 120 MWh left"]
   tab.reload()
   expect tab.texts(css("#water-left")) == ["120 of 360 MWh left"]
@@ -223,8 +218,7 @@ fn take_step(tab: BrowserTab, step: Step, take plan: Plan) -> Plan {
       tab.type("Rest after a turn", "{plan.terms.rest}")
     }
     :load(scenario) => {
-      tab.click("Scenarios")
-      tab.click(scenario.label)
+      load_scenario(tab, scenario.label)
       plan = scenario.plan()
     }
     :next_day => {

@@ -1,7 +1,8 @@
-import json
 import test_tabs { BrowserTab, becomes_true, css, open_tab }
 import ./rules/scenarios { Scenario }
-import ./views/gestures { Hand, levels, open_phone, open_touch_tab, pick, press_over, stroke }
+import ./views/gestures {
+  Hand, levels, open_phone, open_touch_tab, pick, press_over, save_plan, saved_text, stroke,
+}
 
 with test_tabs
 
@@ -66,7 +67,7 @@ fn press(tab: BrowserTab, hand: Hand, control: Str) {
 // What the page shows, what it has downloaded, and each plan that Undo goes back through.
 fn outcome(tab: BrowserTab, typing: Typing, presses_enter: Bool, use: fn()) -> List<Text> {
   plan = Scenario.breakdown.plan().with_release(23, typing.water_at_23)
-  tab.store(:local, "blackout-turns", json.encode(plan))
+  save_plan(tab, plan)
   tab.reload()
   earlier_files = tab.downloads().size
   pick(tab, typing.hour)
@@ -79,7 +80,7 @@ fn outcome(tab: BrowserTab, typing: Typing, presses_enter: Bool, use: fn()) -> L
   found.push(tab.value("Water in this hour"))
   found.append(tab.downloads()[earlier_files..].map(file => file.text()))
   loop {
-    found.push(tab.stored(:local, "blackout-turns") else panic("the plan wasn't saved"))
+    found.push(saved_text(tab) else panic("the plan wasn't saved"))
     if tab.is_disabled("Undo") { return found }
     tab.click("Undo")
   }

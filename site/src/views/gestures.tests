@@ -3,9 +3,30 @@ import json
 import test_tabs { BrowserTab, css, open_blank_tab, open_tab }
 import ../rules/plan { Plan }
 
+// This isn't taken from the page's code, since a new key would lose every plan that's been saved.
+const storage_key = "blackout-turns"
+
+pub fn saved_text(tab: BrowserTab) -> Text? { tab.stored(:local, storage_key) }
+
+// The page hears of this as it would of another tab's change.
+pub fn save_text(tab: BrowserTab, text: Str) { tab.store(:local, storage_key, text) }
+
+pub fn save_plan(tab: BrowserTab, plan: Plan) { save_text(tab, json.encode(plan)) }
+
 pub fn open_plan(plan: Plan) -> BrowserTab {
   tab = open_tab("/")
-  tab.store(:local, "blackout-turns", json.encode(plan))
+  save_plan(tab, plan)
+  tab
+}
+
+pub fn load_scenario(tab: BrowserTab, name: Str) {
+  tab.click("Scenarios")
+  tab.click(name)
+}
+
+pub fn open_scenario(name: Str) -> BrowserTab {
+  tab = open_tab("/")
+  load_scenario(tab, name)
   tab
 }
 
@@ -89,8 +110,8 @@ pub fn open_locked(hour: Int) -> BrowserTab {
   tab
 }
 
-pub fn set_supply(tab: BrowserTab, hour: Int, mw: Int) {
-  pick(tab, hour)
-  tab.type("Supply in this hour", "{mw}")
+// The curve is "Demand", "Supply" or "Water", and the hour is the one that's picked.
+pub fn enter_level(tab: BrowserTab, curve: Str, text: Str) {
+  tab.type("{curve} in this hour", text)
   tab.press("enter")
 }

@@ -1,12 +1,7 @@
 import test_tabs { BrowserTab, css, open_tab, wait }
-import ./gestures { Hand, levels, open_touch_tab, stroke }
+import ./gestures { Hand, enter_level, levels, open_touch_tab, stroke }
 
 with test_tabs
-
-fn enter(tab: BrowserTab, field: Str, text: Str) {
-  tab.type(field, text)
-  tab.press("enter")
-}
 
 // Eight blocks with 49% of 710 MW are off. The five that come back have 32%, and surge by 30% of
 // that.
@@ -39,8 +34,8 @@ test "the sum for 19:30 adds up" {
 
 test "a typed level is exact, and one that's too high is explained" {
   tab = open_tab("/")
-  enter(tab, "Supply in this hour", "437")
-  enter(tab, "Demand in this hour", "9000")
+  enter_level(tab, "Supply", "437")
+  enter_level(tab, "Demand", "9000")
   expect levels(tab, "supply", [19]) == [437] and tab.value("Demand in this hour") == "800"
   expect tab.is_visible("Demand can be from 0 to 800 MW, so it's now 800 MW.")
 }
@@ -48,14 +43,14 @@ test "a typed level is exact, and one that's too high is explained" {
 test "typing more water than there is releases what's left" {
   tab = open_tab("/")
   tab.type("Stored water", "250")
-  enter(tab, "Water in this hour", "100")
+  enter_level(tab, "Water", "100")
   expect tab.value("Water in this hour") == "30"
   expect tab.is_visible("The reservoir only has enough for 30 MW in this hour.")
 }
 
 test "what isn't a number changes nothing" {
   tab = open_tab("/")
-  enter(tab, "Supply in this hour", each("", "lots", "4.5"))
+  enter_level(tab, "Supply", each("", "lots", "4.5"))
   expect levels(tab, "supply", [19]) == [400] and tab.is_disabled("Undo")
   expect tab.is_visible("That isn't a whole number, so it's still 400 MW.")
 }
@@ -69,7 +64,7 @@ test "a touch doesn't enter the start of something that isn't a number" {
 
 test "a field follows the plan once its level has been entered" {
   tab = open_tab("/")
-  enter(tab, "Supply in this hour", "437")
+  enter_level(tab, "Supply", "437")
   tab.click("Undo")
   expect tab.value("Supply in this hour") == "400" and tab.is_disabled("Undo")
 }
@@ -129,7 +124,7 @@ fn covers_a_field(tab: BrowserTab) -> Bool {
 test "the notice about a mistyped level leaves the fields clear on a laptop" {
   tab = open_tab("/")
   tab.resize(1366, 768)
-  enter(tab, "Demand in this hour", "712.5")
+  enter_level(tab, "Demand", "712.5")
   wait(1s)
   expect tab.is_visible("That isn't a whole number, so it's still 710 MW.")
   expect not covers_a_field(tab)
@@ -140,8 +135,8 @@ test "on any screen, notices are never above or below a field, and are all in vi
   (width, height) = each((1920, 1080), (1366, 768), (1088, 600), (800, 600), (390, 800), (320, 568))
   tab = open_tab("/")
   tab.resize(width, height)
-  enter(tab, "Demand in this hour", "9000")
-  enter(tab, "Supply in this hour", "lots")
+  enter_level(tab, "Demand", "9000")
+  enter_level(tab, "Supply", "lots")
   tab.press_in("Next day", "enter")
   wait(1s)
   (notices, fields) = (tab.bounding_boxes(css(".toast")), tab.bounding_boxes(css(".ledger input")))

@@ -1,7 +1,9 @@
 import json
 import test_tabs { BrowserTab, css, open_tab, wait }
 import ../rules/scenarios { Scenario }
-import ./gestures { drag, levels, lock_before, open_locked, open_touch_tab, pick, stroke }
+import ./gestures {
+  drag, levels, lock_before, open_locked, open_touch_tab, pick, save_text, saved_text, stroke,
+}
 
 with test_tabs
 
@@ -54,7 +56,7 @@ test "a plan that was saved before there were locks opens unlocked" {
   tab = open_locked(14)
   text = json.encode(Scenario.drought.plan())
   expect not text.contains("lock")
-  tab.store(:local, "blackout-turns", text)
+  save_text(tab, text)
   tab.reload()
   expect status(tab) == "Not locked" and tab.texts(css("#water-left")) == ["120 of 120 MWh left"]
 }
@@ -73,15 +75,15 @@ test "the keys can lock and unlock, and the focus isn't lost" {
 test "the keys and the clock go through locked hours, and change only open ones" {
   tab = open_locked(14)
   curve = each("Demand", "Supply", "Water")
-  saved = tab.stored(:local, "blackout-turns")
+  saved = saved_text(tab)
   tab.press_in("{curve} at 14:00", "left")
   for key in ["up", "pageup", "down", "pagedown", "up"] { tab.press(key) }
-  expect tab.texts(css(".town h2")) == ["13:00"] and tab.stored(:local, "blackout-turns") == saved
+  expect tab.texts(css(".town h2")) == ["13:00"] and saved_text(tab) == saved
   tab.click("Play the day")
   wait(1s)
   expect tab.texts(css(".town h2")) == ["14:00"]
   tab.press_in("{curve} at 14:00", "up")
-  expect tab.stored(:local, "blackout-turns") != saved
+  expect saved_text(tab) != saved
 }
 
 test "a sweep and a drag with Shift move only the open hours" {
@@ -140,11 +142,11 @@ test "a lock from another tab drops a level that's being typed, and stops a sear
   }
 
   lock_before(second, 20)
-  saved = second.stored(:local, "blackout-turns")
+  saved = saved_text(second)
   wait(2s)
   expect first.value("Supply in this hour") == "400" and disabled_fields(first) == 3
   pick(first, 21)
-  expect first.stored(:local, "blackout-turns") == saved and first.count(css(".toast")) == 0
+  expect saved_text(first) == saved and first.count(css(".toast")) == 0
 }
 
 test "a lock in the middle of a search stops it, so the locked hours stay" {

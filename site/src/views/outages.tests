@@ -1,5 +1,5 @@
 import test_tabs { BrowserTab, css, open_tab }
-import ./gestures { lock_before, open_locked, set_supply }
+import ./gestures { enter_level, load_scenario, lock_before, open_locked, open_scenario, pick }
 
 with test_tabs
 
@@ -9,8 +9,7 @@ test "the list has every block's times, and follows the plan" {
   expect tab.count(css("tbody tr")) == 16
   expect tab.texts(css("tbody tr:first-child > *"))
     == ["Hillcrest", "27,000", "07:00–09:00, 19:00–21:00", "240"]
-  tab.click("Scenarios")
-  tab.click("Ordinary day")
+  load_scenario(tab, "Ordinary day")
   expect tab.texts(css("tbody tr:first-child > *")) == ["Hillcrest", "27,000", "No outage", "0"]
 }
 
@@ -79,7 +78,8 @@ test "the changes are those since the latest lock, and outlast a reload" {
   tab.click("Lock before 14:00")
   expect tab.texts(css("#dark, #changes")) == ["1,454,500", "No times have changed."]
 
-  set_supply(tab, 22, 400)
+  pick(tab, 22)
+  enter_level(tab, "Supply", "400")
   expected: List<List<Text>> = [
     ["Eastfield", "28,000", "22:00–23:00", ""],
     ["Foundry", "21,000", "22:00–23:00", ""],
@@ -103,7 +103,8 @@ test "the changes are those since the latest lock, and outlast a reload" {
 
 test "a generator that trips at the lock gives 13 blocks new times" {
   tab = open_locked(14)
-  set_supply(tab, 14, 450)
+  pick(tab, 14)
+  enter_level(tab, "Supply", "450")
   tab.click("Changes")
   expect tab.texts(css("#dark, #at-risk, #shortfalls b"))
     == ["1,560,000", "16,490 person-hours at risk", "Still short 20:00–20:30,"]
@@ -125,11 +126,10 @@ test "a block that's protected is no longer off for the rest of its turns" {
 }
 
 test "a lock at midnight is enough to see what changes" {
-  tab = open_tab("/")
-  tab.click("Scenarios")
-  tab.click("Ordinary day")
+  tab = open_scenario("Ordinary day")
   lock_before(tab, 0)
-  set_supply(tab, 0, 350)
+  pick(tab, 0)
+  enter_level(tab, "Supply", "350")
   tab.press_in("Timeline", "end")
   expect summary(tab) == "1 block, with 27,000 people, has new times."
   expect rows(tab) == [["Hillcrest", "27,000", "00:00–01:00", ""]]

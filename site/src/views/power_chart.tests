@@ -1,4 +1,5 @@
 import test_tabs { BrowserTab, css, open_tab }
+import ./gestures { load_scenario }
 
 with test_tabs
 
@@ -37,7 +38,6 @@ test "each line is drawn from its own levels" {
 test "the scale grows to fit a tall surge" {
   tab = open_tab("/")
   expect tab.texts(css("#power .level")).last() == "800"
-  tab.click("Scenarios")
-  tab.click("Cold snap")
+  load_scenario(tab, "Cold snap")
   expect tab.texts(css("#power .level")).last() == "1000"
 }

@@ -1,6 +1,6 @@
 import test_tabs { BoundingBox, BrowserTab, css, open_tab }
 import ../rules/town { Block }
-import ./gestures { lock_before }
+import ./gestures { lock_before, open_scenario }
 
 with test_tabs
 
@@ -65,10 +65,8 @@ fn edge_at(day: BoundingBox, x: F64) -> Int {
 }
 
 test "all six shortfalls of a cold snap are drawn at their times, down the whole timetable" {
-  tab = open_tab("/")
+  tab = open_scenario("Cold snap")
   tab.resize(each(1280, 390), 900)
-  tab.click("Scenarios")
-  tab.click("Cold snap")
   expected = [12, 14, 16, 19, 36, 38].map(number => (number, number + 1))
   expect drawn_periods(tab, ".shortfall") == expected
   expect drawn_periods(tab, "rect.short", lane: "#power") == expected
@@ -112,10 +110,8 @@ test "Hillcrest's turns can be read on a laptop's screen" {
 // A scroll bar may take 17 pixels of the screen's 1366.
 test "on a laptop, every turn of two hours or more shows all of its times" {
   set_time_limit(120s)
-  tab = open_tab("/")
+  tab = open_scenario("Drought")
   tab.resize(each(1366, 1349), 768)
-  tab.click("Scenarios")
-  tab.click("Drought")
   for minutes in 120..=240 by 30 {
     tab.type("Longest turn", "{minutes}")
     times = tab.texts(css(".turn"))
@@ -133,9 +129,7 @@ test "on a laptop, every turn of two hours or more shows all of its times" {
 
 test "on any screen, the times that a turn shows aren't cut off" {
   set_time_limit(5m)
-  tab = open_tab("/")
-  tab.click("Scenarios")
-  tab.click("Drought")
+  tab = open_scenario("Drought")
   tab.type("Longest turn", "240")
   for width in 700..=1920 by 61 {
     tab.resize(width, 768)

@@ -1,5 +1,7 @@
 import test_tabs { BrowserTab, css, open_tab, wait }
-import ./gestures { drag, levels, open_locked, open_phone, open_touch_tab, pick }
+import ./gestures {
+  drag, enter_level, levels, open_locked, open_phone, open_scenario, open_touch_tab, pick,
+}
 
 with test_tabs
 
@@ -137,13 +139,10 @@ test "the keys move the water to the start of the day, and the focus isn't lost"
 }
 
 test "there's nothing to move until water is released, and then a whole store can move" {
-  tab = open_tab("/")
-  tab.click("Scenarios")
-  tab.click("Drought")
+  tab = open_scenario("Drought")
   expect tab.is_disabled(earlier) and tab.is_disabled(later)
   pick(tab, 16)
-  tab.type("Water in this hour", "120")
-  tab.press("enter")
+  enter_level(tab, "Water", "120")
   expect dark(tab) == "2,997,000"
   tab.click(later)
   expect releases(tab) == [(17, 120)] and dark(tab) == "2,961,500"

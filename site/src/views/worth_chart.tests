@@ -4,16 +4,11 @@ import ../rules/plan { Plan }
 import ../rules/samples { flat_plan }
 import ../rules/scenarios { Scenario }
 import ../rules/town { Block }
-import ./gestures { levels, lock_before, open_locked, open_plan, pick, stroke }
+import ./gestures {
+  levels, lock_before, open_locked, open_plan, open_scenario, pick, saved_text, stroke,
+}
 
 with test_tabs
-
-fn open_scenario(name: Str) -> BrowserTab {
-  tab = open_tab("/")
-  tab.click("Scenarios")
-  tab.click(name)
-  tab
-}
 
 // Every period is covered, and there's only 10 MWh to spend.
 fn open_tight_heat_wave() -> BrowserTab {
@@ -53,9 +48,7 @@ test "the best hour's water takes what it promised off the total" {
 // With 690 MW for a demand of 710, Hillcrest's 27,000 people are off for the hour. That's all,
 // since the next hour has room for the surge.
 test "one small gap makes its hour the best, before and after the water goes there" {
-  tab = open_tab("/")
-  tab.click("Scenarios")
-  tab.click("Ordinary day")
+  tab = open_scenario("Ordinary day")
   expect tab.texts(css("#best-next")) == ["Nobody loses power, so no more water is needed."]
   tab.press_in("Supply at 19:00", "pagedown")
   expect tab.attribute(css("#worth-19"), "data-tip")
@@ -291,7 +284,7 @@ test "whatever is being typed, taking the advice does what it would after Enter"
   tabs[0].press("enter")
   if tabs[0].is_enabled("Release it") { tabs[0].click("Release it") }
   tabs[1].fire_event("Release it", "click")
-  expect tabs[1].stored(:local, "blackout-turns") == tabs[0].stored(:local, "blackout-turns")
+  expect saved_text(tabs[1]) == saved_text(tabs[0])
 }
 
 fn advice_of(tab: BrowserTab) -> List<Text> { tab.texts(css("#best-next, #best-released")) }
