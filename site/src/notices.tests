@@ -1,17 +1,15 @@
-import ./rules/samples { barely_short_plan, flat_plan }
+import ./rules/samples { barely_short_plan, flat_plan, only_hillcrest_can_go_off }
 
-// Hillcrest is the only block that can go off. That's enough at 01:00, but not at 23:00.
-fn lonely_plan() -> Plan {
-  var plan = flat_plan(500)
-  plan.is_protected.fill(true)
-  plan.is_protected[Int(Block.hillcrest)] = false
+// Switching Hillcrest off is enough at 01:00, but not at 23:00.
+fn two_turn_plan() -> Plan {
+  var plan = only_hillcrest_can_go_off(flat_plan(500))
   plan.supply[1] = 480
   plan.supply[23] = 465
   plan
 }
 
 test "a notice has all of a block's turns" {
-  notices = all(lonely_plan(), Timetable(lonely_plan()))
+  notices = all(two_turn_plan(), Timetable(two_turn_plan()))
   expect notices[0] == Notice {
     block: "Hillcrest",
     people: 27_000,
@@ -24,7 +22,7 @@ test "a notice has all of a block's turns" {
 }
 
 test "the spreadsheet has the turns and the shortfalls" {
-  expect spreadsheet(Timetable(lonely_plan())).lines() == [
+  expect spreadsheet(Timetable(two_turn_plan())).lines() == [
     "From,To,Event,Block,People,Short by",
     "01:00,02:00,Outage,Hillcrest,27000,",
     "23:00,24:00,Outage,Hillcrest,27000,",

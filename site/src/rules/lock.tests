@@ -3,7 +3,7 @@ import ./curve { Curve }
 import ./plain { Scheduler, Slot }
 import ./plan { from_text }
 import ./reservoir { Direction, Stored }
-import ./samples { LockedSketch, Replan, flat_plan, slots_of }
+import ./samples { LockedSketch, Replan, flat_plan, only_hillcrest_can_go_off, slots_of }
 import ./search { Search }
 import ./standing { Terms }
 import ./stroke { Point, Stroke }
@@ -11,18 +11,13 @@ import ./tomorrow
 import ./town { Block }
 import ./turns { Run }
 
-// Hillcrest is the only block that can go off, and it's needed all day.
-fn lonely_plan(terms: Terms) -> Plan {
-  var plan = Plan { ..flat_plan(480), terms }
-  plan.is_protected.fill(true)
-  plan.is_protected[Int(Block.hillcrest)] = false
-  plan
-}
+// Hillcrest is needed all day, so the terms alone decide its turns.
+fn all_day_gap(terms: Terms) -> Plan { only_hillcrest_can_go_off(Plan { ..flat_plan(480), terms }) }
 
 fn first_turns(plan: Plan) -> List<Run> { turns.of_block(Timetable(plan), :hillcrest)[..2] }
 
 test "a turn that has reached a new, shorter limit ends at the lock, and a longer one lets it go on" {
-  var plan = before(lonely_plan(Terms { turn: 180, rest: 60, surge: 0 }), 2)
+  var plan = before(all_day_gap(Terms { turn: 180, rest: 60, surge: 0 }), 2)
   plan.terms.turn = 60
   expect first_turns(plan) == [Run { from: 0, to: 4 }, Run { from: 6, to: 8 }]
   plan.terms.turn = 240
@@ -30,7 +25,7 @@ test "a turn that has reached a new, shorter limit ends at the lock, and a longe
 }
 
 test "a rest that began before the lock counts towards the new one" {
-  var plan = before(lonely_plan(Terms { turn: 60, rest: 120, surge: 0 }), 2)
+  var plan = before(all_day_gap(Terms { turn: 60, rest: 120, surge: 0 }), 2)
   plan.terms.rest = 30
   expect first_turns(plan) == [Run { from: 0, to: 2 }, Run { from: 4, to: 6 }]
   plan.terms.rest = 180
@@ -38,7 +33,7 @@ test "a rest that began before the lock counts towards the new one" {
 }
 
 test "a block that comes back at the lock surges by the new terms" {
-  var plan = before(lonely_plan(Terms { turn: 60, rest: 60, surge: 0 }), 1)
+  var plan = before(all_day_gap(Terms { turn: 60, rest: 60, surge: 0 }), 1)
   plan.terms.surge = 50
   expect Timetable(plan).periods[2].draws_kw[Int(Block.hillcrest)] == 45_000
 }

@@ -19,6 +19,23 @@ pub fn flat_plan(supply: Megawatts, stored: Stored = 0) -> Plan {
   }
 }
 
+// Protects every other block, so that a test can follow one block's turns.
+pub fn only_hillcrest_can_go_off(take plan: Plan) -> Plan {
+  plan.is_protected.fill(true)
+  plan.is_protected[Int(Block.hillcrest)] = false
+  plan
+}
+
+// Only Hillcrest can go off, and it rests for two hours. These are the megawatts that are missing
+// in some hours, and each that's left short puts 1,000 people at risk.
+pub fn plan_with_gaps(gaps: [(Int, Int)]) -> Plan {
+  var plan = only_hillcrest_can_go_off(flat_plan(480, stored: 40))
+  plan.demand.fill(480)
+  for (hour, mw) in gaps { plan.supply[hour] -= mw }
+  plan.terms.rest = 120
+  plan
+}
+
 // Every block is protected, and Orchard has just come back. Its 5% of 1 MW surges by 1%, which is
 // half a kilowatt, and is rounded up. So the first period is 1 kW short, and no other is.
 pub fn barely_short_plan() -> Plan {

@@ -1,4 +1,4 @@
-import ./samples { LockedSketch, Sketch, flat_plan }
+import ./samples { LockedSketch, flat_plan }
 
 test "the nearer curve is the one that's picked up" {
   plan = flat_plan(460)
@@ -85,27 +85,12 @@ test "a whole curve that's pushed into the ceiling gets its shape back" {
   expect stroke.plan.demand[11..13] == [480, 680]
 }
 
-test "a whole curve goes as far as it's pulled, or as the store allows" (sketch: Sketch, pull: i8) {
-  (plan, curve) = (sketch.plan(), each(Curve.all))
-  wanted = Int(pull) / 5 * 5
-  var stroke = Stroke(plan, curve, Point { hour: 3, mw: 0 }, is_whole: true)
-  stroke.move_to(Point { hour: 3, mw: wanted })
-
-  var expected = List<Int>()
-  for by_mw in min(wanted, 0)..=wanted {
-    levels = curve.levels(plan).map(level => (level + by_mw).clamp(0, curve.limit))
-    if curve != :release or levels.sum() <= plan.reservoir.stored { expected = levels }
-  }
-
-  expect curve.levels(stroke.plan) == expected
-}
-
-test "a whole curve moves its open hours alone, wherever it's held" (
+test "wherever a whole curve is held, its open hours go as far as it's pulled or the store allows" (
   locked: LockedSketch,
   held: Hour,
   pull: i8,
 ) {
-  (plan, curve) = (locked.plan(), each(Curve.all))
+  (plan, curve) = (each(locked.sketch.plan(), locked.plan()), each(Curve.all))
   (from, wanted) = (plan.first_open_hour(), Int(pull) / 5 * 5)
   var stroke = Stroke(plan, curve, Point { hour: held, mw: 0 }, is_whole: true)
   stroke.move_to(Point { hour: held, mw: wanted })

@@ -1,5 +1,5 @@
 import ./plain
-import ./samples { Sketch, barely_short_plan, flat_plan }
+import ./samples { Sketch, barely_short_plan, flat_plan, only_hillcrest_can_go_off }
 
 test "an hour off for Hillcrest and Northgate is 68,000 person-hours" {
   var plan = flat_plan(500)
@@ -8,10 +8,8 @@ test "an hour off for Hillcrest and Northgate is 68,000 person-hours" {
 }
 
 test "a shortfall puts its share of the connected people at risk" {
-  var plan = flat_plan(500)
+  var plan = only_hillcrest_can_go_off(flat_plan(500))
   plan.supply[5] = 423
-  plan.is_protected.fill(true)
-  plan.is_protected[Int(Block.hillcrest)] = false
 
   // With Hillcrest off, 453,000 people draw 470 MW, and a tenth of that is missing.
   expect Toll(Timetable(plan)) == Toll { dark: 27_000, at_risk: 45_300, short_periods: 2 }

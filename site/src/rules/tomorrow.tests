@@ -1,5 +1,5 @@
 import ./plain { Scheduler }
-import ./samples { Sketch, flat_plan, slots_of }
+import ./samples { Sketch, flat_plan, only_hillcrest_can_go_off, slots_of }
 import ./standing { Terms }
 import ./town { Block }
 
@@ -27,12 +27,10 @@ test "after a week of the same shortage, no block is more than one turn ahead of
   expect minutes[0] > 0 and minutes[block_count - 1] - minutes[0] <= plan.terms.turn
 }
 
-// Hillcrest is the only block that can go off, and the shortage starts at 23:00.
+// The shortage starts at 23:00.
 test "a turn that crosses midnight ends on time, and is followed by a whole rest" {
-  var today = flat_plan(480)
+  var today = only_hillcrest_can_go_off(flat_plan(480))
   today.terms = Terms { turn: 90, rest: 60, surge: 0 }
-  today.is_protected.fill(true)
-  today.is_protected[Int(Block.hillcrest)] = false
   for hour in 3..23 { today.supply[hour] = 500 }
   periods = Timetable(today).periods[45..] + Timetable(after(today)).periods[..4]
   expect periods.map(period => period.is_off[Int(Block.hillcrest)])

@@ -42,26 +42,25 @@ test "taking the advice spares just what it said" (sketch: Sketch) {
   expect person_hours(after) == person_hours(plan) - advice.spared
 }
 
-fn plain_total(plan: Plan) -> Int {
-  (dark, at_risk) = plain.person_hours(plain.first_day(plan))
-  dark + at_risk
-}
-
-// Both of these days fall short, so the bars have to count the people at risk.
-test "every bar is what the plain scheduler finds" {
-  plan = each(Scenario.breakdown, Scenario.cold_snap).plan()
-  now = plain_total(plan)
-  (released, next_lots) = (of_released(plan), of_next_lot(plan))
-  for hour, mwh in plan.reservoir.releases {
-    expect released[hour].spared == plain_total(plan.with_release(hour, 0)) - now
-    expect next_lots[hour].spared == now - plain_total(plan.with_release(hour, mwh + 40))
-  }
-}
-
 fn plain_toll(plan: Plan) -> Toll {
   slots = plain.first_day(plan)
   (dark, at_risk) = plain.person_hours(slots)
   Toll { dark, at_risk, short_periods: slots.count(slot => slot.short_kw > 0) }
+}
+
+// The person-hours that going from one toll to another spares.
+fn plain_saving(from: Toll, to: Toll) -> Int { from.dark + from.at_risk - to.dark - to.at_risk }
+
+// Both of these days fall short, so the bars have to count the people at risk.
+test "every bar is what the plain scheduler finds" {
+  plan = each(Scenario.breakdown, Scenario.cold_snap).plan()
+  now = plain_toll(plan)
+  (released, next_lots) = (of_released(plan), of_next_lot(plan))
+  for hour, mwh in plan.reservoir.releases {
+    expect released[hour].spared == plain_saving(plain_toll(plan.with_release(hour, 0)), now)
+    expect next_lots[hour].spared
+      == plain_saving(now, plain_toll(plan.with_release(hour, mwh + 40)))
+  }
 }
 
 // Tries more water in each hour with the plain scheduler, and keeps the first that does the most
@@ -77,7 +76,7 @@ fn expect_plain_advice(plan: Plan) {
     }
 
     expect lots[hour].worsens_to is none
-    spared = now.dark + now.at_risk - then.dark - then.at_risk
+    spared = plain_saving(now, then)
     if spared > most { (best_hour, most) = (hour, spared) }
   }
 

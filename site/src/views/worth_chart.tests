@@ -1,9 +1,7 @@
 import test_tabs { BrowserTab, css, open_tab, role, wait }
 import ../rules/lock
-import ../rules/plan { Plan }
-import ../rules/samples { flat_plan }
+import ../rules/samples { flat_plan, plan_with_gaps }
 import ../rules/scenarios { Scenario }
-import ../rules/town { Block }
 import ./gestures {
   levels, lock_before, open_locked, open_plan, open_scenario, pick, saved_text, stroke,
 }
@@ -243,22 +241,10 @@ test "the longer line of a marked hour doesn't push the advice down" {
   }
 }
 
-// Only Hillcrest can go off, and it rests for two hours. These are the megawatts that are missing
-// in some hours, and each that's left short puts 1,000 people at risk.
-fn lonely_plan(gaps: [(Int, Int)]) -> Plan {
-  var plan = flat_plan(480, stored: 40)
-  plan.demand.fill(480)
-  for (hour, mw) in gaps { plan.supply[hour] -= mw }
-  plan.terms.rest = 120
-  plan.is_protected.fill(true)
-  plan.is_protected[Int(Block.hillcrest)] = false
-  plan
-}
-
 // Water at 03:00 saves Hillcrest an hour, which is 27,000 person-hours. But then it's resting at
 // 06:00 and not at 05:00, which puts just as many more at risk.
 test "a bar with no height is marked too" {
-  tab = open_plan(lonely_plan([(3, 1), (5, 1), (6, 28)]))
+  tab = open_plan(plan_with_gaps([(3, 1), (5, 1), (6, 28)]))
   expect marked_hours(tab) == [3]
   expect tip(tab, 3)
     == "03:00. Adding 40 MWh spares nobody. The shortfall would worsen to 1 h, with 28,000 person-hours at risk."
@@ -268,7 +254,7 @@ test "a bar with no height is marked too" {
 
 // A press needn't take the focus from a field, so the field may not have entered its level yet.
 test "a level that's still being typed counts before the advice is taken" {
-  tab = open_plan(lonely_plan([(16, 1), (18, 1)]))
+  tab = open_plan(plan_with_gaps([(16, 1), (18, 1)]))
   expect tab.texts(css("#best-next b, #at-risk"))
     == ["1,000 person-hours at risk", "16:00 is the best hour for more water."]
   tab.type("Supply in this hour", "452")
