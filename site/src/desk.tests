@@ -119,6 +119,25 @@ test "a saved plan whose minutes would overflow isn't used" {
   expect tab.texts(css("#row-hillcrest .minutes")) == ["240 minutes off"]
 }
 
+// An earlier build saved this, so don't write it again. It was locked before 14:00, given turns of
+// an hour and locked before 18:00, and then Market was protected.
+const twice_locked: Str = embed "twice_locked.json"
+
+test "a plan that an earlier build saved opens as it was left, and goes on to the next day" {
+  tab = open_tab("/")
+  save_text(tab, twice_locked)
+  tab.reload()
+  expect tab.texts(css("#dark, #short, #at-risk, #lock-status"))
+    == ["1,231,000", "3 h 30 min", "218,869 person-hours at risk", "Locked before 18:00"]
+  tab.click("Changes")
+  expect tab.texts(css("#changes")) == ["2 blocks, with 61,000 people, have new times."]
+  tab.click("Next day")
+  expect tab.is_visible(
+    "It's day 2. The minutes off carry over, and so does the 120 MWh that was left."
+  )
+  expect tab.texts(css("#dark, #short")) == ["1,294,500", "4 h 30 min"]
+}
+
 fn saved_plan(tab: BrowserTab) -> Plan {
   text = saved_text(tab) else return Scenario.breakdown.plan()
   json.try_decode<Plan>(text) else panic("what was saved can't be read")

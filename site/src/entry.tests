@@ -1,7 +1,8 @@
 import test_tabs { BrowserTab, becomes_true, css, open_tab }
 import ./rules/scenarios { Scenario }
 import ./views/gestures {
-  Hand, levels, open_phone, open_touch_tab, pick, press_over, save_plan, saved_text, stroke,
+  Hand, enter_level, levels, open_phone, open_touch_tab, pick, press, press_over, releases,
+  save_plan, saved_text, stroke,
 }
 
 with test_tabs
@@ -54,8 +55,11 @@ fn open_tall(hand: Hand, width: Int) -> BrowserTab {
 }
 
 // A test can't press a control that's disabled, so it presses something else that does nothing.
-fn press(tab: BrowserTab, hand: Hand, control: Str) {
-  if tab.attribute(control, "disabled") is not none { return press(tab, hand, css("h1")) }
+fn press_off_center(tab: BrowserTab, hand: Hand, control: Str) {
+  if tab.attribute(control, "disabled") is not none {
+    return press_off_center(tab, hand, css("h1"))
+  }
+
   box = tab.bounding_box(control)
 
   // On the water chart, this is near the curve at 19:00, but clear of its dot, which is a control
@@ -109,7 +113,7 @@ fn expect_every_press_to_count(hand: Hand, width: Int, typing: Typing) {
     "Undo",
   )
   tab = open_tall(hand, width)
-  expect_same_as_after_enter(tab, typing, () => press(tab, hand, control))
+  expect_same_as_after_enter(tab, typing, () => press_off_center(tab, hand, control))
 }
 
 test "whatever is clicked after a level is typed, it's as if Enter had come first" {
@@ -185,7 +189,7 @@ test "a press on the dot of a level that's being typed picks it up, and doesn't 
   hand = each(Hand.all)
   tab = open_tall(hand, 1280)
   tab.type("Water in this hour", "100")
-  press(tab, hand, "Water at 19:00")
+  press_off_center(tab, hand, "Water at 19:00")
   expect levels(tab, "release", [19]) == [100]
 }
 
@@ -193,7 +197,7 @@ test "a press in the field doesn't enter half of a level" {
   hand = each(Hand.all)
   tab = open_tall(hand, 1280)
   tab.type("Water in this hour", "1")
-  press(tab, hand, "Water in this hour")
+  press_off_center(tab, hand, "Water in this hour")
   expect levels(tab, "release", [19]) == [20] and tab.value("Water in this hour") == "1"
 }
 
@@ -209,4 +213,77 @@ test "a typed level is entered before a finger moves the store's slider" {
   tab.click("Undo")
   expect tab.texts(css("#dark, #water-left")) == ["1,435,500", "40 of 360 MWh left"]
   expect levels(tab, "release", [19]) == [100]
+}
+
+// Measuring the page makes a test run in Chromium, where there's a layout to move.
+fn open_laptop_or_phone(hand: Hand) -> BrowserTab {
+  if hand == :finger { return open_phone() }
+  tab = open_tab("/")
+  tab.resize(1366, 768)
+  expect tab.bounding_box(css("html")).width > 0.0
+  tab
+}
+
+test "a typed level is a step of its own before a scenario" {
+  hand = each(Hand.all)
+  tab = open_laptop_or_phone(hand)
+  tab.type("Water in this hour", "100")
+  for control in ["Scenarios", "Heat wave"] { press(tab, hand, control) }
+  expect tab.texts(css("#dark")) == ["1,418,500"]
+  press(tab, hand, "Undo")
+  expect tab.texts(css("#dark, #water-left")) == ["1,435,500", "40 of 360 MWh left"]
+  expect levels(tab, "release", [19]) == [100]
+  press(tab, hand, "Undo")
+  expect tab.texts(css("#dark")) == ["1,454,500"] and tab.is_disabled("Undo")
+}
+
+test "a typed level leaves nothing to redo" {
+  hand = each(Hand.all)
+  tab = open_laptop_or_phone(hand)
+  for control in ["Protect Docks", "Undo"] { press(tab, hand, control) }
+  tab.type("Supply in this hour", "450")
+  press(tab, hand, "Redo")
+  expect levels(tab, "supply", [19]) == [450] and tab.is_disabled("Redo")
+  expect tab.attribute("Protect Docks", "aria-pressed") == "false"
+  expect tab.texts(css("#dark, #at-risk")) == ["1,454,500", "every period is covered"]
+}
+
+test "the first water can be moved while it's still being typed" {
+  (hand, earlier) = (each(Hand.all), "Move the water an hour earlier")
+  tab = open_laptop_or_phone(hand)
+  for control in ["Scenarios", "Drought"] { press(tab, hand, control) }
+  expect tab.is_disabled(earlier)
+  tab.type("Water in this hour", "50")
+  expect tab.is_enabled(earlier)
+  press(tab, hand, earlier)
+  expect releases(tab) == [(18, 50)] and tab.texts(css("#dark")) == ["3,093,500"]
+  press(tab, hand, "Undo")
+  expect releases(tab) == [(19, 50)] and tab.texts(css("#dark")) == ["3,087,000"]
+}
+
+test "a typed level is entered under the lock, before Unlock" {
+  hand = each(Hand.all)
+  tab = open_laptop_or_phone(hand)
+  pick(tab, 8)
+  for control in ["Lock before 08:00", "Protect Hillcrest"] { press(tab, hand, control) }
+  pick(tab, 19)
+  tab.type("Water in this hour", "100")
+  press(tab, hand, "Unlock")
+  figures = css("#dark, #at-risk, #lock-status")
+  expect tab.texts(figures) == ["1,398,500", "every period is covered", "Not locked"]
+  press(tab, hand, "Undo")
+  expect tab.texts(figures) == ["1,409,000", "16,393 person-hours at risk", "Locked before 08:00"]
+  expect levels(tab, "release", [19]) == [100]
+}
+
+test "a level beyond either limit stops there, and the page says so" {
+  tab = open_tab("/")
+  enter_level(tab, "Water", "500")
+  expect tab.is_visible("Water can be from 0 to 120 MW, so it's now 120 MW.")
+  expect tab.texts(css(".reading"))
+    == ["19:00. Its 120 MWh spares 78,096 person-hours. No more can be released."]
+  enter_level(tab, "Supply", "-5")
+  expect tab.is_visible("Supply can be from 0 to 800 MW, so it's now 0 MW.")
+  expect tab.texts(css("#dark, #short, #at-risk"))
+    == ["1,483,000", "1 h", "134,232 person-hours at risk"]
 }

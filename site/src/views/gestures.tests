@@ -45,7 +45,11 @@ pub fn open_phone() -> BrowserTab {
 
 pub type Hand = mouse | finger
 
-// Goes down at the first point, and comes up at the last. Every whole press is made by this.
+pub fn press(tab: BrowserTab, hand: Hand, control: Str) {
+  if hand == :finger { tab.tap(control) } else { tab.click(control) }
+}
+
+// Goes down at the first point, and comes up at the last.
 pub fn stroke(tab: BrowserTab, hand: Hand, target: Str, points: [(F64, F64)]) {
   (x, y) = points[0]
   if hand == :finger {
@@ -95,6 +99,12 @@ pub fn levels(tab: BrowserTab, curve: Str, hours: [Int]) -> List<Int> {
       tab.attribute(css("#handle-{curve}-{hour}"), "aria-valuenow") else panic("it has no level")
     level.to_int() else panic("its level isn't a number")
   })
+}
+
+// Each hour that has water, and how much.
+pub fn releases(tab: BrowserTab) -> List<(Int, Int)> {
+  all = levels(tab, "release", List.filled_by(24, hour => hour))
+  List.filled_by(24, hour => (hour, all[hour])).filter(((_, mw)) => mw > 0)
 }
 
 pub fn pick(tab: BrowserTab, hour: Int) { tab.type("Time of day", "{2 * hour}") }

@@ -1,6 +1,7 @@
 import test_tabs { BrowserTab, css, open_tab, wait }
 import ./gestures {
-  drag, enter_level, levels, open_locked, open_phone, open_scenario, open_touch_tab, pick,
+  drag, enter_level, levels, lock_before, open_locked, open_phone, open_scenario, open_touch_tab,
+  pick, releases,
 }
 
 with test_tabs
@@ -25,6 +26,17 @@ test "a finger's sweep along a low level draws that level" {
     == ["1,445,000", "every period is covered", "40 of 360 MWh left"]
   tab.click("Undo")
   expect releases(tab) == opening_releases(7, 16) and tab.is_disabled("Undo")
+}
+
+test "a finger's sweep that begins in locked hours draws only the open ones" {
+  tab = open_phone()
+  lock_before(tab, 18)
+  drag(tab, "#water", [(14, 30), (21, 30)], hand: :finger)
+  expect levels(tab, "release", afternoon) == [0, 0, 0, 30, 60, 30, 30, 30, 30, 0]
+  expect tab.texts(css("#dark, #at-risk, #water-left"))
+    == ["1,426,000", "66 person-hours at risk", "70 of 360 MWh left"]
+  tab.tap("Changes")
+  expect tab.texts(css("#changes")) == ["5 blocks, with 144,000 people, have new times."]
 }
 
 test "a mouse's sweep along a low level draws that level" {
@@ -66,12 +78,6 @@ test "lifting the whole curve further than the store allows lifts every hour ali
 
 const earlier = "Move the water an hour earlier"
 const later = "Move the water an hour later"
-
-// Each hour that has water, and how much.
-fn releases(tab: BrowserTab) -> List<(Int, Int)> {
-  all = levels(tab, "release", List.filled_by(24, hour => hour))
-  List.filled_by(24, hour => (hour, all[hour])).filter(((_, mw)) => mw > 0)
-}
 
 // The opening day's releases, with its morning and its evening starting at these hours.
 fn opening_releases(morning: Int, evening: Int) -> List<(Int, Int)> {

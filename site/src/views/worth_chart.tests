@@ -3,7 +3,7 @@ import ../rules/lock
 import ../rules/samples { flat_plan, plan_with_gaps }
 import ../rules/scenarios { Scenario }
 import ./gestures {
-  levels, lock_before, open_locked, open_plan, open_scenario, pick, saved_text, stroke,
+  enter_level, levels, lock_before, open_locked, open_plan, open_scenario, pick, saved_text, stroke,
 }
 
 with test_tabs
@@ -346,4 +346,15 @@ test "with a lock, the advice only asks for what can be done" {
   expect text.contains("Lower one hour")
     == (stored == 5 and hour == 4 and plan.reservoir.releases[23] > 0)
   if hour == 23 { expect not text.contains("several hours") }
+}
+
+test "when the last of the water is too little to spare anyone, the advice is to draw" {
+  tab = open_scenario("Ordinary day")
+  enter_level(tab, "Supply", "690")
+  tab.type("Stored water", "10")
+  expect tab.texts(css("#dark")) == ["27,000"]
+  expect advice_of(tab) == [
+    "No single lot of water would spare anyone. Try drawing several hours.",
+    "None is released yet. Draw on the water chart, or press a bar.",
+  ]
 }
