@@ -1,11 +1,162 @@
-import test_tabs { BrowserTab, becomes_true, css, open_tab }
+import test_tabs { BrowserTab, becomes_true, css, open_tab, wait }
+import ./rules/samples { plan_with_gaps }
 import ./rules/scenarios { Scenario }
 import ./views/gestures {
-  Hand, enter_level, levels, open_phone, open_touch_tab, pick, press, press_over, releases,
-  save_plan, saved_text, stroke,
+  Hand, enter_level, levels, lock_before, open_phone, open_plan, open_touch_tab, opening_releases,
+  pick, press, press_over, releases, save_plan, saved_text, stroke,
 }
 
 with test_tabs
+
+const earlier = "Move the water an hour earlier"
+const later = "Move the water an hour later"
+
+// What a field does with a level.
+
+test "a typed level is exact, and one that's too high is explained" {
+  tab = open_tab("/")
+  enter_level(tab, "Supply", "437")
+  enter_level(tab, "Demand", "9000")
+  expect levels(tab, "supply", [19]) == [437] and tab.value("Demand in this hour") == "800"
+  expect tab.is_visible("Demand can be from 0 to 800 MW, so it's now 800 MW.")
+}
+
+test "a level beyond either limit stops there, and the page says so" {
+  tab = open_tab("/")
+  enter_level(tab, "Water", "500")
+  expect tab.is_visible("Water can be from 0 to 120 MW, so it's now 120 MW.")
+  expect tab.texts(css(".reading"))
+    == ["19:00. Its 120 MWh spares 78,096 person-hours. No more can be released."]
+  enter_level(tab, "Supply", "-5")
+  expect tab.is_visible("Supply can be from 0 to 800 MW, so it's now 0 MW.")
+  expect tab.texts(css("#dark, #short, #at-risk"))
+    == ["1,483,000", "1 h", "134,232 person-hours at risk"]
+}
+
+test "typing more water than there is releases what's left" {
+  tab = open_tab("/")
+  tab.type("Stored water", "250")
+  enter_level(tab, "Water", "100")
+  expect tab.value("Water in this hour") == "30"
+  expect tab.is_visible("The reservoir only has enough for 30 MW in this hour.")
+}
+
+test "what isn't a number changes nothing" {
+  tab = open_tab("/")
+  enter_level(tab, "Supply", each("", "lots", "4.5"))
+  expect levels(tab, "supply", [19]) == [400] and tab.is_disabled("Undo")
+  expect tab.is_visible("That isn't a whole number, so it's still 400 MW.")
+}
+
+test "a field follows the plan once its level has been entered" {
+  tab = open_tab("/")
+  enter_level(tab, "Supply", "437")
+  tab.click("Undo")
+  expect tab.value("Supply in this hour") == "400" and tab.is_disabled("Undo")
+}
+
+test "a lock from another tab drops a level that's being typed" {
+  (first, second) = (open_tab("/"), open_tab("/"))
+  first.type("Supply in this hour", "555")
+  lock_before(second, 20)
+  saved = saved_text(second)
+  wait(2s)
+  expect first.value("Supply in this hour") == "400"
+    and first.count(css(".ledger input:disabled")) == 3
+  pick(first, 21)
+  expect saved_text(first) == saved and first.count(css(".toast")) == 0
+}
+
+// A level goes to the hour that it was typed for.
+
+test "a level that's left half typed goes to the hour that it was typed for" {
+  tab = open_tab("/")
+  tab.type("Supply in this hour", "555")
+  tab.focus("Demand at 07:00")
+  expect levels(tab, "supply", [7, 19]) == [480, 555]
+}
+
+test "a typed level isn't lost when a finger picks another time" {
+  tab = open_touch_tab()
+  tab.type("Supply in this hour", "555")
+  stroke(tab, :finger, "Time of day", [(20.0, 5.0)])
+  expect tab.texts(css(".ledger h2")) == ["The sum for 01:30–02:00"]
+  expect levels(tab, "supply", [1, 19]) == [480, 555]
+}
+
+test "a touch doesn't enter the start of something that isn't a number" {
+  tab = open_touch_tab()
+  tab.type("Supply in this hour", "4.5")
+  stroke(tab, :finger, "Time of day", [(20.0, 5.0)])
+  expect tab.value("Supply in this hour") == "480" and tab.is_disabled("Undo")
+}
+
+test "whatever changes the hour, a typed level is saved for its own hour and no other" {
+  target = each(css("#power"), css("#water"), css("#worth-0"), css(".overlay"), "Time of day")
+  hand = each(Hand.all)
+  tab = if hand == :finger { open_touch_tab() } else { open_tab("/") }
+  hours = List.filled_by(24, hour => hour)
+  var expected = levels(tab, "supply", hours)
+  expected[19] = 555
+
+  tab.type("Supply in this hour", "555")
+  stroke(tab, hand, target, [(10.0, 10.0)])
+  expect tab.value("Supply in this hour") == "480"
+  tab.reload()
+  expect levels(tab, "supply", hours) == expected
+}
+
+// A click that no press came before, as a script or a screen reader may send, leaves the focus in
+// the field.
+
+test "a level that's still being typed is entered before the lock" {
+  tab = open_tab("/")
+  tab.type("Supply in this hour", "555")
+  tab.fire_event("Lock before 19:00", "click")
+  tab.click("Undo")
+  expect tab.texts(css("#lock-status")) == ["Not locked"] and levels(tab, "supply", [19]) == [555]
+}
+
+// 09:00 has 20 MW before and after.
+test "a level that's still being typed is entered first, and moves with the rest" {
+  tab = open_tab("/")
+  for _ in 0..4 { tab.press_in("Water at 08:00", "down") }
+  pick(tab, 9)
+  tab.type("Water in this hour", "35")
+  tab.fire_event(later, "click")
+  expect levels(tab, "release", [7, 8, 9, 10]) == [0, 20, 20, 35]
+  expect tab.value("Water in this hour") == "20"
+}
+
+test "water that's being typed at the end of the day stops a move" {
+  tab = open_tab("/")
+  pick(tab, 23)
+  tab.type("Water in this hour", "10")
+  tab.fire_event(later, "click")
+  expect releases(tab) == opening_releases(7, 16) + [(23, 10)] and tab.is_disabled(later)
+}
+
+test "a level that's still being typed counts before the advice is taken" {
+  tab = open_plan(plan_with_gaps([(16, 1), (18, 1)]))
+  expect tab.texts(css("#best-next b, #at-risk"))
+    == ["1,000 person-hours at risk", "16:00 is the best hour for more water."]
+  tab.type("Supply in this hour", "452")
+  tab.fire_event("Release it", "click")
+  expect tab.texts(css("#at-risk")) == ["1,000 person-hours at risk"]
+  expect levels(tab, "supply", [19]) == [452] and levels(tab, "release", [16, 19]) == [0, 40]
+}
+
+test "whatever is being typed, taking the advice does what it would after Enter" {
+  (field, mw) = (each("Demand", "Supply", "Water"), each(40, 452, 800))
+  tabs = [open_tab("/", browser: "entered"), open_tab("/", browser: "typing")]
+  for tab in tabs { tab.type("{field} in this hour", "{mw}") }
+  tabs[0].press("enter")
+  if tabs[0].is_enabled("Release it") { tabs[0].click("Release it") }
+  tabs[1].fire_event("Release it", "click")
+  expect saved_text(tabs[1]) == saved_text(tabs[0])
+}
+
+// Presses and drags, by a mouse and by a finger.
 
 // Entering the level shortens the advice, which moves the timetable up by a row. Measuring the name
 // makes this run in Chromium, where there's a layout to move.
@@ -100,7 +251,7 @@ fn expect_every_press_to_count(hand: Hand, width: Int, typing: Typing) {
     css("#lock"),
     css("#water"),
     "Water at 19:00",
-    "Move the water an hour later",
+    later,
     "Release more at 17:00",
     "Release it",
     "Spend it for me",
@@ -161,7 +312,7 @@ test "a tap on a chart doesn't land on the button that takes the chart's place" 
   tab.type("Demand in this hour", "800")
   chart = tab.bounding_box(css("#water"))
   stroke(tab, :finger, css("#water"), [(chart.width * 2.5 / 24.0, 1.0)])
-  expect tab.bounding_box("Move the water an hour earlier").overlaps(chart)
+  expect tab.bounding_box(earlier).overlaps(chart)
   expect levels(tab, "release", [1, 2, 7]) == [0, 120, 20]
 }
 
@@ -249,7 +400,7 @@ test "a typed level leaves nothing to redo" {
 }
 
 test "the first water can be moved while it's still being typed" {
-  (hand, earlier) = (each(Hand.all), "Move the water an hour earlier")
+  hand = each(Hand.all)
   tab = open_laptop_or_phone(hand)
   for control in ["Scenarios", "Drought"] { press(tab, hand, control) }
   expect tab.is_disabled(earlier)
@@ -274,16 +425,4 @@ test "a typed level is entered under the lock, before Unlock" {
   press(tab, hand, "Undo")
   expect tab.texts(figures) == ["1,409,000", "16,393 person-hours at risk", "Locked before 08:00"]
   expect levels(tab, "release", [19]) == [100]
-}
-
-test "a level beyond either limit stops there, and the page says so" {
-  tab = open_tab("/")
-  enter_level(tab, "Water", "500")
-  expect tab.is_visible("Water can be from 0 to 120 MW, so it's now 120 MW.")
-  expect tab.texts(css(".reading"))
-    == ["19:00. Its 120 MWh spares 78,096 person-hours. No more can be released."]
-  enter_level(tab, "Supply", "-5")
-  expect tab.is_visible("Supply can be from 0 to 800 MW, so it's now 0 MW.")
-  expect tab.texts(css("#dark, #short, #at-risk"))
-    == ["1,483,000", "1 h", "134,232 person-hours at risk"]
 }

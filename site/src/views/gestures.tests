@@ -107,6 +107,14 @@ pub fn releases(tab: BrowserTab) -> List<(Int, Int)> {
   List.filled_by(24, hour => (hour, all[hour])).filter(((_, mw)) => mw > 0)
 }
 
+// The opening day's releases, with its morning and its evening starting at these hours.
+pub fn opening_releases(morning: Int, evening: Int) -> List<(Int, Int)> {
+  [
+    (morning, 20), (morning + 1, 40), (morning + 2, 20),
+    (evening, 30), (evening + 1, 60), (evening + 2, 50), (evening + 3, 20),
+  ]
+}
+
 pub fn pick(tab: BrowserTab, hour: Int) { tab.type("Time of day", "{2 * hour}") }
 
 pub fn lock_before(tab: BrowserTab, hour: Int) {

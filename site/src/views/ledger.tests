@@ -1,5 +1,5 @@
 import test_tabs { BrowserTab, css, open_tab, wait }
-import ./gestures { Hand, enter_level, levels, open_touch_tab, stroke }
+import ./gestures { enter_level }
 
 with test_tabs
 
@@ -32,50 +32,6 @@ test "the sum for 19:30 adds up" {
   expect tab.texts(css("#surge dd, #shed dd, #result dd")) == ["12.78 MW", "305.3 MW", "2.52 MW"]
 }
 
-test "a typed level is exact, and one that's too high is explained" {
-  tab = open_tab("/")
-  enter_level(tab, "Supply", "437")
-  enter_level(tab, "Demand", "9000")
-  expect levels(tab, "supply", [19]) == [437] and tab.value("Demand in this hour") == "800"
-  expect tab.is_visible("Demand can be from 0 to 800 MW, so it's now 800 MW.")
-}
-
-test "typing more water than there is releases what's left" {
-  tab = open_tab("/")
-  tab.type("Stored water", "250")
-  enter_level(tab, "Water", "100")
-  expect tab.value("Water in this hour") == "30"
-  expect tab.is_visible("The reservoir only has enough for 30 MW in this hour.")
-}
-
-test "what isn't a number changes nothing" {
-  tab = open_tab("/")
-  enter_level(tab, "Supply", each("", "lots", "4.5"))
-  expect levels(tab, "supply", [19]) == [400] and tab.is_disabled("Undo")
-  expect tab.is_visible("That isn't a whole number, so it's still 400 MW.")
-}
-
-test "a touch doesn't enter the start of something that isn't a number" {
-  tab = open_touch_tab()
-  tab.type("Supply in this hour", "4.5")
-  stroke(tab, :finger, "Time of day", [(20.0, 5.0)])
-  expect tab.value("Supply in this hour") == "480" and tab.is_disabled("Undo")
-}
-
-test "a field follows the plan once its level has been entered" {
-  tab = open_tab("/")
-  enter_level(tab, "Supply", "437")
-  tab.click("Undo")
-  expect tab.value("Supply in this hour") == "400" and tab.is_disabled("Undo")
-}
-
-test "a level that's left half typed goes to the hour that it was typed for" {
-  tab = open_tab("/")
-  tab.type("Supply in this hour", "555")
-  tab.focus("Demand at 07:00")
-  expect levels(tab, "supply", [7, 19]) == [480, 555]
-}
-
 test "late in the day, those with the fewest minutes are next" {
   tab = open_tab("/")
   tab.focus("Demand at 23:00")
@@ -90,29 +46,6 @@ test "a block that has just got its power back isn't next in line" {
   expect tab.texts(css("#tile-market small")) == ["Back, surging"]
   expect tab.texts(css("#queue"))
     == ["Next in line: Saltmarsh (0 min), College (60 min), Orchard (90 min)."]
-}
-
-test "a typed level isn't lost when a finger picks another time" {
-  tab = open_touch_tab()
-  tab.type("Supply in this hour", "555")
-  stroke(tab, :finger, "Time of day", [(20.0, 5.0)])
-  expect tab.texts(css(".ledger h2")) == ["The sum for 01:30–02:00"]
-  expect levels(tab, "supply", [1, 19]) == [480, 555]
-}
-
-test "whatever changes the hour, a typed level is saved for its own hour and no other" {
-  target = each(css("#power"), css("#water"), css("#worth-0"), css(".overlay"), "Time of day")
-  hand = each(Hand.all)
-  tab = if hand == :finger { open_touch_tab() } else { open_tab("/") }
-  hours = List.filled_by(24, hour => hour)
-  var expected = levels(tab, "supply", hours)
-  expected[19] = 555
-
-  tab.type("Supply in this hour", "555")
-  stroke(tab, hand, target, [(10.0, 10.0)])
-  expect tab.value("Supply in this hour") == "480"
-  tab.reload()
-  expect levels(tab, "supply", hours) == expected
 }
 
 fn covers_a_field(tab: BrowserTab) -> Bool {

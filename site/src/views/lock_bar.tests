@@ -125,22 +125,9 @@ test "a finger that pulls the store past the locked water leaves it at exactly t
   expect tab.texts(css("#water-left")) == ["0 of 85 MWh left"]
 }
 
-test "a level that's still being typed is entered before the lock" {
-  tab = open_tab("/")
-  tab.type("Supply in this hour", "555")
-  tab.fire_event("Lock before 19:00", "click")
-  tab.click("Undo")
-  expect status(tab) == "Not locked" and levels(tab, "supply", [19]) == [555]
-}
-
-test "a lock from another tab drops a level that's being typed, and stops a search" {
+test "a lock from another tab stops a search" {
   (first, second) = (open_tab("/"), open_tab("/"))
-  if each(true, false) {
-    first.type("Supply in this hour", "555")
-  } else {
-    first.click("Spend it for me")
-  }
-
+  first.click("Spend it for me")
   lock_before(second, 20)
   saved = saved_text(second)
   wait(2s)

@@ -1,7 +1,7 @@
 import test_tabs { BrowserTab, css, open_tab, wait }
 import ./gestures {
   drag, enter_level, levels, lock_before, open_locked, open_phone, open_scenario, open_touch_tab,
-  pick, releases,
+  opening_releases, pick, releases,
 }
 
 with test_tabs
@@ -78,14 +78,6 @@ test "lifting the whole curve further than the store allows lifts every hour ali
 
 const earlier = "Move the water an hour earlier"
 const later = "Move the water an hour later"
-
-// The opening day's releases, with its morning and its evening starting at these hours.
-fn opening_releases(morning: Int, evening: Int) -> List<(Int, Int)> {
-  [
-    (morning, 20), (morning + 1, 40), (morning + 2, 20),
-    (evening, 30), (evening + 1, 60), (evening + 2, 50), (evening + 3, 20),
-  ]
-}
 
 fn dark(tab: BrowserTab) -> Text { tab.texts(css("#dark"))[0] }
 
@@ -193,25 +185,6 @@ test "a move takes the curve that a search has reached, and ends the search" {
   expect tab.is_enabled("Spend it for me") and tab.count(css(".toast")) == 0
   tab.click("Undo")
   expect releases(tab) == opening_releases(7, 16) and tab.is_disabled("Undo")
-}
-
-// A finger can press a button while the field keeps the focus. 09:00 has 20 MW before and after.
-test "a level that's still being typed is entered first, and moves with the rest" {
-  tab = open_tab("/")
-  for _ in 0..4 { tab.press_in("Water at 08:00", "down") }
-  pick(tab, 9)
-  tab.type("Water in this hour", "35")
-  tab.fire_event(later, "click")
-  expect levels(tab, "release", [7, 8, 9, 10]) == [0, 20, 20, 35]
-  expect tab.value("Water in this hour") == "20"
-}
-
-test "water that's being typed at the end of the day stops a move" {
-  tab = open_tab("/")
-  pick(tab, 23)
-  tab.type("Water in this hour", "10")
-  tab.fire_event(later, "click")
-  expect releases(tab) == opening_releases(7, 16) + [(23, 10)] and tab.is_disabled(later)
 }
 
 // Measuring the button makes this run in Chromium, which won't focus one that's disabled.

@@ -3,7 +3,7 @@ import ../rules/lock
 import ../rules/samples { flat_plan, plan_with_gaps }
 import ../rules/scenarios { Scenario }
 import ./gestures {
-  enter_level, levels, lock_before, open_locked, open_plan, open_scenario, pick, saved_text, stroke,
+  enter_level, levels, lock_before, open_locked, open_plan, open_scenario, pick, stroke,
 }
 
 with test_tabs
@@ -250,27 +250,6 @@ test "a bar with no height is marked too" {
     == "03:00. Adding 40 MWh spares nobody. The shortfall would worsen to 1 h, with 28,000 person-hours at risk."
   expect tab.bounding_box(css("#worth-3 .next")).height <= 1.0
   expect tab.bounding_box(css("#worth-3 .worsens")).height >= 12.0
-}
-
-// A press needn't take the focus from a field, so the field may not have entered its level yet.
-test "a level that's still being typed counts before the advice is taken" {
-  tab = open_plan(plan_with_gaps([(16, 1), (18, 1)]))
-  expect tab.texts(css("#best-next b, #at-risk"))
-    == ["1,000 person-hours at risk", "16:00 is the best hour for more water."]
-  tab.type("Supply in this hour", "452")
-  tab.fire_event("Release it", "click")
-  expect tab.texts(css("#at-risk")) == ["1,000 person-hours at risk"]
-  expect levels(tab, "supply", [19]) == [452] and levels(tab, "release", [16, 19]) == [0, 40]
-}
-
-test "whatever is being typed, taking the advice does what it would after Enter" {
-  (field, mw) = (each("Demand", "Supply", "Water"), each(40, 452, 800))
-  tabs = [open_tab("/", browser: "entered"), open_tab("/", browser: "typing")]
-  for tab in tabs { tab.type("{field} in this hour", "{mw}") }
-  tabs[0].press("enter")
-  if tabs[0].is_enabled("Release it") { tabs[0].click("Release it") }
-  tabs[1].fire_event("Release it", "click")
-  expect saved_text(tabs[1]) == saved_text(tabs[0])
 }
 
 fn advice_of(tab: BrowserTab) -> List<Text> { tab.texts(css("#best-next, #best-released")) }
