@@ -9,16 +9,16 @@ pub live next_lots = worth.of_next_lot(desk.plan)
 pub live best_released = worth.best(@released)
 pub live best_next = worth.best(@next_lots)
 
-pub live can_release = (@best_next is not none and not desk.is_searching)
-  or (entry.next_plan is some(next) and worth.best(worth.of_next_lot(next)) is not none)
+pub live can_release = entry.can_press(
+  @best_next is not none and not desk.is_searching,
+  next => worth.best(worth.of_next_lot(next)) is not none,
+)
 
 pub fn release(lot: Worth) {
   desk.set_level(:release, lot.hour, desk.plan.reservoir.releases[lot.hour] + lot.mwh)
   moment.go_to_hour(lot.hour)
 }
 
-// A level that's still being typed may change which hours are safe, so it's entered first.
 pub fn release_best() {
-  entry.enter()
   if @best_next is some(best) { release(best) }
 }

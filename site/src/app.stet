@@ -1,3 +1,4 @@
+import browser
 import widgets/toasts
 import widgets/tooltips
 import ./commands
@@ -13,7 +14,7 @@ import ./views/water_chart { WaterChart }
 import ./views/worth_chart { Advice, WorthChart }
 
 view Page() {
-  <div class="page dark" on.keydown={commands.press(event)} on.mousedown={entry.enter_on_release()}>
+  <div class="page dark" on.keydown={commands.press(event)} on.mount={entry.watch(element)}>
     <TopBar/>
     <main>
       <Totals/>

@@ -2,8 +2,8 @@ import test_tabs { BrowserTab, becomes_true, css, open_tab, wait }
 import ./rules/samples { plan_with_gaps }
 import ./rules/scenarios { Scenario }
 import ./views/gestures {
-  Hand, enter_level, levels, lock_before, open_phone, open_plan, open_touch_tab, opening_releases,
-  pick, press, press_over, releases, save_plan, saved_text, stroke,
+  Hand, enter_level, levels, lock_before, open_locked, open_phone, open_plan, open_touch_tab,
+  opening_releases, pick, press, press_over, releases, save_plan, saved_text, stroke,
 }
 
 with test_tabs
@@ -275,6 +275,21 @@ test "whatever is clicked after a level is typed, it's as if Enter had come firs
 test "whatever is tapped after a level is typed, it's as if Enter had come first" {
   set_time_limit(2m)
   expect_every_press_to_count(:finger, 320, each(Typing.all))
+}
+
+test "whatever button is clicked with no press, it's as if Enter had come first" {
+  button = each("Protect Northgate", css("#lock"), later, "Release it", "Next day", "Undo")
+  tab = open_tab("/")
+  expect_same_as_after_enter(tab, :covers, () => tab.fire_event(button, "click"))
+}
+
+test "a click with no press enters the level before the day plays, or is unlocked" {
+  tab = open_locked(8)
+  pick(tab, 19)
+  tab.type("Supply in this hour", "555")
+  tab.fire_event(each("Play the day", "Unlock"), "click")
+  wait(2s)
+  expect levels(tab, "supply", [19]) == [555]
 }
 
 const sliders = "input[type=range]"

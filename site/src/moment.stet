@@ -19,10 +19,7 @@ pub fn go_to_hour(hour: Hour) {
   go_to(if hour == @hour { @number } else { first_period_of(hour) })
 }
 
-pub fn play() {
-  entry.enter()
-  @is_playing = true
-}
+pub fn play() { @is_playing = true }
 
 pub fn pause() { @is_playing = false }
 

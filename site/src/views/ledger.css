@@ -20,7 +20,7 @@ dt {
 
 dd { margin: 0 }
 
-input {
+input.typed {
   display: inline-block;
   width: 3.5rem;
   height: 1.5rem;

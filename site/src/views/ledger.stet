@@ -1,6 +1,6 @@
 // The arithmetic of one period, with fields for typing its hour's levels exactly.
 import ../desk
-import ../entry
+import ../entry { LevelField }
 import ../moment
 import ../rules/balance { Balance }
 import ../rules/curve { Curve }
@@ -57,40 +57,12 @@ view Amount(tone: Literal, label: Str, kw: Int, ...div) {
   <div class={tone} ...><dt>{label}</dt><dd>{words.megawatts(kw)}</dd></div>
 }
 
+// The clock stops for a field, so that the hour can't change under what's typed.
 view Level(curve: Curve, sign: Str) {
-  live level = curve.level(desk.plan, moment.hour)
-  live is_locked = desk.plan.is_locked(moment.hour)
-  var typed: Int? = @level
-
-  task drop_stale_entry {
-    restart on @level, moment.hour, @is_locked
-
-    entry.drop(curve)
-  }
-
-  task follow_plan {
-    run while entry.waiting_curve != curve
-    restart on @level
-
-    @typed = @level
-  }
-
   <div class={curve.name}>
     <dt>"{sign}{curve.label}"</dt>
     <dd>
-      <input
-        key={moment.hour}
-        inputmode="numeric"
-        aria-label="{curve.label} in this hour"
-        disabled={@is_locked}
-        value={edit @typed}
-        on.focus={moment.pause()}
-        on.input={entry.hold(curve, moment.hour, @typed)}
-        on.change={entry.enter_unless_pressed()}
-        on.blur={entry.enter_unless_pressed()}
-        // A press that only moves the caret mustn't enter half of a level.
-        on.mousedown={event.stop_propagation()}
-      />
+      <LevelField class="typed" curve={curve} hour={moment.hour} on.focus={moment.pause()}/>
       " MW"
     </dd>
   </div>

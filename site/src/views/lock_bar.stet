@@ -1,7 +1,6 @@
 // The controls that lock the hours before the one that's picked, and unlock them.
 import icons { Icon }
 import ../desk
-import ../entry
 import ../moment
 import ../words
 
@@ -21,22 +20,20 @@ pub view LockBar() {
       if @has_lock {
         <button class="ghost small" on.click={unlock()}>"Unlock"</button>
       }
-      <button id="lock" class="small" disabled={desk.plan.is_locked(moment.hour)} on.click={lock()}>
+      <button
+        id="lock"
+        class="small"
+        disabled={desk.plan.is_locked(moment.hour)}
+        on.click={desk.lock_before(moment.hour)}
+      >
         "Lock before {words.hour(moment.hour)}"
       </button>
     </div>
   </div>
 }
 
-// A level that's still being typed is part of what the town is told, so it's entered first.
-fn lock() {
-  entry.enter()
-  desk.lock_before(moment.hour)
-}
-
 // The button goes away, so it hands on the focus.
 fn unlock() {
-  entry.enter()
   desk.unlock()
   Window.focus("lock")
 }

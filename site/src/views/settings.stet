@@ -1,6 +1,5 @@
 // The size of the store, and the terms of the rotation.
 import ../desk
-import ../entry
 import ../rules/clock { period_minutes }
 import ../rules/reservoir { Stored, max_stored_mwh }
 import ../rules/standing { Percent, Span, longest_span }
@@ -53,8 +52,7 @@ view SpanSlider(label: Str, span: Span, on.slide: Span) {
 }
 
 // A browser sends no change for a slider that ends where it began, or whose touch is interrupted.
-// It also cancels the pointer when a touch turns out to be a scroll. A finger slides without a
-// click, and leaves the focus in a field, so nothing else would enter a level that's being typed.
+// It also cancels the pointer when a touch turns out to be a scroll.
 view Slider(label: Str, shown: Str, amount: Int, on.slide: Int, ...input) {
   <label>
     <span>{label} <b>{shown}</b></span>
@@ -63,7 +61,6 @@ view Slider(label: Str, shown: Str, amount: Int, on.slide: Int, ...input) {
       aria-label={label}
       aria-valuetext={shown}
       value={amount}
-      on.pointerdown={entry.enter()}
       on.input={on.slide(value)}
       on.change={desk.end_slide(true)}
       on.pointerup={desk.end_slide(true)}

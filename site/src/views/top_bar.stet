@@ -21,7 +21,7 @@ pub view TopBar() {
         class="ghost icon"
         aria-label="Undo"
         data-tip="Undo"
-        disabled={not desk.can_undo and entry.next_plan is none}
+        disabled={not entry.can_press(desk.can_undo, _ => true)}
         on.click={desk.go_back()}
       >
         <Icon name={icons.undo_2}/>

@@ -1,7 +1,6 @@
 // The town at the time that the page is looking at, with its lights on or off.
 import icons { Icon }
 import ../desk
-import ../entry
 import ../moment
 import ../rules/clock { PeriodNumber, period_count }
 import ../rules/toll
@@ -97,7 +96,6 @@ view Controls() {
       aria-valuetext={words.time(moment.number)}
       max={period_count - 1}
       value={moment.number}
-      on.pointerdown={entry.enter()}
       on.input={moment.go_to(value)}
     />
   </footer>

@@ -33,13 +33,14 @@ view Gauge() {
 }
 
 view MoveButton(direction: Direction) {
-  live will_move = entry.next_plan is some(next) and next.can_move_water(direction)
+  live can_move =
+    entry.can_press(desk.plan.can_move_water(direction), next => next.can_move_water(direction))
 
   <button
     id={button_id(direction)}
     class="small"
     aria-label="Move the water an hour {direction.name}"
-    disabled={not desk.plan.can_move_water(direction) and not @will_move}
+    disabled={not @can_move}
     on.click={move(direction)}
   >
     {direction.label}
@@ -48,12 +49,10 @@ view MoveButton(direction: Direction) {
 
 fn button_id(direction: Direction) -> HtmlName { "move-{direction.name}" }
 
-// A level that's still being typed is entered first, so it goes to the hour that it was typed for.
 fn move(direction: Direction) {
-  entry.enter()
   desk.move_water(direction)
 
-  // A finger may have left the focus in that field, which shows the plan's level once it's left. A
+  // The focus may still be in a level's field, which shows the plan's level once it's left. A
   // button that has disabled itself hands the focus to the other, which can take the move back.
   can_go_on = desk.plan.can_move_water(direction)
   Window.focus(button_id(if can_go_on { direction } else { direction.opposite() }))

@@ -150,7 +150,7 @@ pub view Advice() {
       <button
         class="small"
         data-tip="Searches for a better curve. It covers shortfalls first, and then spares people."
-        disabled={desk.is_searching and entry.next_plan is none}
+        disabled={not entry.can_press(not desk.is_searching, _ => true)}
         on.click={desk.spend_water()}
       >
         <Icon name={icons.sparkles}/>
