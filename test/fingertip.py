@@ -42,3 +42,8 @@ with open_tab() as tab:
         [chart] = tab.boxes("#water")
         touch(tab, chart["right"] - 2, [chart["bottom"] - chart["height"] * mw / 120 for mw in [60, 90, 100]])
         assert tab.run("() => document.querySelector('#handle-release-23').ariaValueNow") == "100"
+
+        # Nor do the hours take one from the bottom of the chart above them.
+        [chart] = tab.boxes("#power")
+        touch(tab, chart["x"] + chart["width"] * 0.51, [chart["bottom"] - 3])
+        assert tab.boxes(".town h2")[0]["text"] == "12:00"

@@ -1,32 +1,3 @@
-.hours {
-  position: relative;
-  height: 1.25rem;
-}
-
-span {
-  position: absolute;
-  color: var(--muted-foreground);
-  font-size: 0.6875rem;
-  font-variant-numeric: tabular-nums;
-}
-
-.hours span {
-  top: 0.2rem;
-  translate: -50% 0;
-}
-
-.level {
-  position: absolute;
-  inset-inline: 0;
-  border-top: 1px solid var(--grid);
-}
-
-.level span {
-  left: calc(100% + 0.5rem);
-  translate: 0 -55%;
-  cursor: default;
-}
-
 .cursor {
   position: absolute;
   z-index: 1;
@@ -50,10 +21,6 @@ span {
   inset: 0.15rem 0.15rem auto auto;
   width: min(0.8rem, 100%);
   height: 0.8rem;
-}
-
-@media (width < 44rem) {
-  .hours span:nth-child(even) { display: none }
 }
 
 @media print, (forced-colors: active) {

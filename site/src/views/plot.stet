@@ -5,7 +5,8 @@ import ../rules/clock { Hour, hour_count, hour_of, period_count }
 import ../rules/curve { Curve }
 import ../rules/stroke { Point, Stroke, nearest, step_mw }
 import ../words
-import ./axes { Cursor, LockedHours, PowerScale, is_on_scale, period_at, share_of_day }
+import ./axes { Cursor, LockedHours, period_at, share_of_day }
+import ./scales { PowerScale, is_on_scale }
 import ./steps
 
 // How close a press has to be to a curve to pick it up, in pixels.
@@ -111,7 +112,7 @@ pub view Plot(
     on.pointerleave={@hovered = none}
     ...
   >
-    <PowerScale top={@scale} step={grid}/>
+    <PowerScale top_mw={@scale} step_mw={grid}/>
     <Cursor/>
     <svg
       viewBox="0 -{@scale} {period_count} {@scale}"

@@ -5,8 +5,8 @@ import ../rules/clock { hour_count, hour_of }
 import ../rules/period { Period, usual_kw }
 import ../rules/plan { Plan, max_mw }
 import ../rules/timetable { Timetable }
-import ./axes { HourScale }
 import ./plot { Plot }
+import ./scales { PlotHours }
 import ./steps
 
 pub view PowerChart() {
@@ -28,7 +28,7 @@ pub view PowerChart() {
       <path class="curve release" d={steps.line(@with_water)}/>
     </Plot>
   </div>
-  <HourScale/>
+  <PlotHours/>
 }
 
 // A surge, or water on top of the supply, can reach above the highest level that a curve can have.

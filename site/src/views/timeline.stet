@@ -6,7 +6,8 @@ import ../rules/clock { hour_of, period_count }
 import ../rules/town { Block }
 import ../rules/turns { Run }
 import ../words
-import ./axes { Cursor, HourScale, LockedHours, period_at, share_of_day }
+import ./axes { Cursor, LockedHours, period_at, share_of_day }
+import ./scales { TimelineHours }
 
 pub view Timeline() {
   <p class="captions">
@@ -33,9 +34,7 @@ pub view Timeline() {
       }
     </div>
   </div>
-
-  // This takes clicks, or a browser would give a tap on "00:00" to the last block's name.
-  <div role="presentation" on.click={}><HourScale/></div>
+  <TimelineHours/>
 }
 
 view Row(block: Block) {
