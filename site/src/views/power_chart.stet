@@ -16,14 +16,14 @@ pub view PowerChart() {
   )
 
   // The scale leaves out a drag that's under way, so that it never shifts under the pointer.
-  live top = top_for(desk.settled)
+  live top_mw = top_mw_for(desk.settled)
 
   <div class="lane">
     <header>
       <h2>"The gap " <small>"MW"</small></h2>
       <Legend/>
     </header>
-    <Plot id="power" class="power" curves={[:supply, :demand]} top={@top} grid={200}>
+    <Plot id="power" class="power" curves={[:supply, :demand]} top_mw={@top_mw} grid_mw={200}>
       for period in desk.timetable.periods key period.number { <Column period={period}/> }
       <path class="curve release" d={steps.line(@with_water)}/>
     </Plot>
@@ -32,15 +32,15 @@ pub view PowerChart() {
 }
 
 // A surge, or water on top of the supply, can reach above the highest level that a curve can have.
-fn top_for(plan: Plan) -> Int {
-  var top = max_mw
+fn top_mw_for(plan: Plan) -> Int {
+  var top_mw = max_mw
   for period in Timetable(plan).periods {
     balance = Balance(plan, period)
     tallest_kw = max(balance.demand_kw + balance.surge_kw, balance.available_kw)
-    top = max(top, tallest_kw.ceil_div(100_000) * 100)
+    top_mw = max(top_mw, tallest_kw.ceil_div(100_000) * 100)
   }
 
-  top
+  top_mw
 }
 
 view Legend() {

@@ -16,7 +16,14 @@ pub view WaterChart() {
         for direction in Direction.all { <MoveButton direction={direction}/> }
       </div>
     </header>
-    <Plot id="water" class="water" curves={[:release]} top={turbine_mw} grid={60} is_canvas={true}>
+    <Plot
+      id="water"
+      class="water"
+      curves={[:release]}
+      top_mw={turbine_mw}
+      grid_mw={60}
+      is_canvas={true}
+    >
       <path class="flow-area" d={steps.area(Curve.release.levels(desk.plan))}/>
     </Plot>
   </div>
