@@ -14,8 +14,8 @@ pub fn nearest(plan: Plan, curves: [Curve], point: Point) -> (Curve, Int)? {
 }
 
 // `offset` is how far above the pointer the curve was when it was picked up. Keeping that stops the
-// curve from jumping, but the water keeps it only until the pointer leaves the first hour. A stroke
-// that's `is_whole` lifts the whole curve, and any other redraws the hours that it crosses.
+// curve from jumping. A stroke that's `is_whole` lifts the whole curve, and any other redraws the
+// hours that it crosses.
 pub type Stroke {
   pub readonly curve: Curve,
   pub readonly plan: Plan,
@@ -67,8 +67,26 @@ pub fn Stroke.move_to(edit self, point: Point) {
     has_water_at(@plan, point)
   }
 
-  if @is_whole { @lift(snapped(point.mw - @first.mw)) } else { @draw_to(point) }
+  if @is_whole {
+    @lift(snapped(point.mw - @first.mw))
+  } else {
+    if @sweeps_water_to(point) { @drop_offset() }
+    @draw_to(point)
+  }
+
   @last = point
+}
+
+// The water chart is so low that a press far from its curve, in megawatts, still picks it up. So
+// once water is swept into another hour, it's drawn under the pointer, and not at that distance.
+fn Stroke.sweeps_water_to(self, point: Point) -> Bool {
+  @curve == :release and point.hour != @last.hour
+}
+
+// Brings the curve to where the pointer last was, and keeps it under the pointer from then on.
+fn Stroke.drop_offset(edit self) {
+  @offset = 0
+  @curve.set(edit @plan, @last.hour, snapped(@last.mw))
 }
 
 // This starts from the first plan each time, so a curve that hits a limit gets its shape back.
@@ -93,11 +111,6 @@ fn Stroke.lift(edit self, by_mw: Int) {
 
 // A quick pointer skips hours, so those are filled in along a straight line.
 fn Stroke.draw_to(edit self, point: Point) {
-  if @curve == :release and point.hour != @last.hour {
-    @offset = 0
-    @curve.set(edit @plan, @last.hour, snapped(@last.mw))
-  }
-
   distance = (point.hour - @last.hour).abs()
   direction = if point.hour < @last.hour { -1 } else { 1 }
   for step in 1..distance {
