@@ -4,7 +4,7 @@ import icons { Icon }
 import extra/data_table
 import widgets/tabs
 import ../desk
-import ../notices { Correction }
+import ../listings { Correction }
 import ../rules/changes
 import ../rules/clock { first_period_of }
 import ../rules/plan { Lock }
@@ -45,7 +45,7 @@ pub view Outages() {
     <tabs.Panel id="outages">
       match @shown {
         :timeline => <Timeline/>
-        :list => <NoticeList/>
+        :list => <BlockList/>
         :changes => if desk.plan.lock is some(lock) {
           <ChangeList lock={lock}/>
         } else {
@@ -58,10 +58,10 @@ pub view Outages() {
 }
 
 fn download() {
-  Files.download(File([notices.spreadsheet(desk.timetable)], "outages-day-{desk.plan.day}.csv"))
+  Files.download(File([listings.spreadsheet(desk.timetable)], "outages-day-{desk.plan.day}.csv"))
 }
 
-view NoticeList() {
+view BlockList() {
   live columns = [
     data_table.column("block", "Block"),
     data_table.column("people", "People"),
@@ -69,14 +69,14 @@ view NoticeList() {
     data_table.column("minutes", "Minutes today"),
   ]
   live table =
-    data_table.table(notices.all(desk.plan, desk.timetable), notice => notice.block, @columns)
+    data_table.table(listings.all(desk.plan, desk.timetable), listing => listing.block, @columns)
 
   <data_table.Table table={@table} label="Outages by block">
-    view cell(notice, field) {
+    view cell(listing, field) {
       match field {
-        "people" => "{notice.people.with_commas()}"
-        "times" => <Times text={notice.times}/>
-        else => "{@table.cell_text(notice, field)}"
+        "people" => "{listing.people.with_commas()}"
+        "times" => <Times text={listing.times}/>
+        else => "{@table.cell_text(listing, field)}"
       }
     }
   </data_table.Table>
@@ -92,7 +92,7 @@ view ChangeList(lock: Lock) {
   ]
   live table = data_table.table(@corrections, correction => correction.block, @columns)
 
-  <p id="changes" role="status">{notices.summary(@corrections)}</p>
+  <p id="changes" role="status">{listings.summary(@corrections)}</p>
   if not @corrections.is_empty() {
     <data_table.Table table={@table} label="Changes by block">
       view cell(correction, field) {

@@ -8,16 +8,17 @@ fn two_turn_plan() -> Plan {
   plan
 }
 
-test "a notice has all of a block's turns" {
-  notices = all(two_turn_plan(), Timetable(two_turn_plan()))
-  expect notices[0] == Notice {
+test "a listing has all of a block's turns" {
+  listings = all(two_turn_plan(), Timetable(two_turn_plan()))
+  expect listings[0] == Listing {
     block: "Hillcrest",
     people: 27_000,
     times: "01:00–02:00, 23:00–24:00",
     minutes: 120,
   }
 
-  expect notices[1] == Notice { block: "Northgate", people: 41_000, times: "Protected", minutes: 0 }
+  expect listings[1]
+    == Listing { block: "Northgate", people: 41_000, times: "Protected", minutes: 0 }
   expect all(flat_plan(500), Timetable(flat_plan(500)))[0].times == "No outage"
 }
 

@@ -8,10 +8,11 @@ import ./rules/town { Block }
 import ./rules/turns
 import ./words
 
-pub data Notice { block: Text, people: Int, times: Text, minutes: Int }
-pub Notice is fields.Fields
+// A block's row in the list.
+pub data Listing { block: Text, people: Int, times: Text, minutes: Int }
+pub Listing is fields.Fields
 
-pub fn all(plan: Plan, timetable: Timetable) -> List<Notice> {
+pub fn all(plan: Plan, timetable: Timetable) -> List<Listing> {
   Block.all.map(block => {
     runs = turns.of_block(timetable, block)
     is_protected = plan.is_protected[Int(block)]
@@ -23,7 +24,7 @@ pub fn all(plan: Plan, timetable: Timetable) -> List<Notice> {
       words.spans(runs)
     }
 
-    Notice {
+    Listing {
       block: block.label,
       people: block.people,
       times,
