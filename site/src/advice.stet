@@ -6,7 +6,6 @@ import ./rules/worth { Worth }
 
 pub live released = worth.of_released(desk.plan)
 pub live next_lots = worth.of_next_lot(desk.plan)
-pub live best_released = worth.best(@released)
 pub live best_next = worth.best(@next_lots)
 
 pub live can_release = entry.can_press(

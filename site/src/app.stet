@@ -3,6 +3,7 @@ import widgets/toasts
 import widgets/tooltips
 import ./commands
 import ./entry
+import ./views/advice_box { AdviceBox }
 import ./views/ledger { Ledger }
 import ./views/outages { Outages }
 import ./views/power_chart { PowerChart }
@@ -11,7 +12,7 @@ import ./views/top_bar { TopBar }
 import ./views/totals { Totals }
 import ./views/town_map { TownMap }
 import ./views/water_chart { WaterChart }
-import ./views/worth_chart { Advice, WorthChart }
+import ./views/worth_chart { WorthChart }
 
 view Page() {
   <div class="page dark" on.keydown={commands.press(event)} on.mount={entry.watch(element)}>
@@ -23,7 +24,7 @@ view Page() {
           <PowerChart/>
           <WaterChart/>
           <WorthChart/>
-          <Advice/>
+          <AdviceBox/>
         </section>
         <Outages/>
       </div>

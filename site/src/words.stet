@@ -26,6 +26,12 @@ pub fn megawatts(kw: Int) -> Text {
   "{(F64(kw) / 1000.0).to_fixed(decimals)} MW"
 }
 
+// What some water does for the town, as in "spares 27,000 person-hours".
+pub fn effect(spared: Int) -> Text {
+  if spared == 0 { return "spares nobody" }
+  "{if spared > 0 { "spares" } else { "costs" }} {spared.abs().with_commas()} person-hours"
+}
+
 expect hour(7) == "07:00" and span(37, 48) == "18:30–24:00"
 expect [0, 30, 60, 150].map(duration) == ["0 min", "30 min", "1 h", "2 h 30 min"]
 expect [0, 1, 35_000, 35_210].map(megawatts) == ["0.0 MW", "0.001 MW", "35.0 MW", "35.21 MW"]

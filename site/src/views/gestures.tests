@@ -1,4 +1,4 @@
-// Steps that the page tests share.
+// The steps and the readings that the page tests share.
 import json
 import test_tabs { BrowserTab, css, open_blank_tab, open_tab }
 import ../rules/plan { Plan }
@@ -132,4 +132,18 @@ pub fn open_locked(hour: Int) -> BrowserTab {
 pub fn enter_level(tab: BrowserTab, curve: Str, text: Str) {
   tab.type("{curve} in this hour", text)
   tab.press("enter")
+}
+
+// A bar's tooltip.
+pub fn tip(tab: BrowserTab, hour: Int) -> Text {
+  tab.attribute(css("#worth-{hour}"), "data-tip") else panic("the bar has no tooltip")
+}
+
+pub fn hours_where(is_wanted: fn(Int) -> Bool) -> List<Int> {
+  List.filled_by(24, hour => Int(hour)).filter(is_wanted)
+}
+
+// The hours whose bars have a "!".
+pub fn marked_hours(tab: BrowserTab) -> List<Int> {
+  hours_where(hour => tab.texts(css("#worth-{hour} .worsens")) == ["!"])
 }
