@@ -32,7 +32,7 @@ pub fn before(plan: Plan, hour: Hour) -> Plan {
   }
 
   var kept = if plan.lock is some(earlier) { copy earlier.kept } else { List<Policy>() }
-  kept.grow_by(hour - kept.size, Policy { terms: plan.terms, is_protected: plan.is_protected })
+  kept.grow_by(hour - kept.size, plan.open_policy())
   Plan { ..plan, lock: Lock { kept, told } }
 }
 

@@ -51,11 +51,11 @@ fn contenders(plan: Plan, number: PeriodNumber, before: [Standing]) -> List<Cont
   require before.size == block_count
 
   hour = hour_of(number)
-  terms = plan.terms_at(hour)
+  policy = plan.policy_at(hour)
   List.filled_by(block_count, block => Contender {
-    status: before[block].status(terms, plan.protects(hour, block)),
+    status: before[block].status(policy.terms, policy.is_protected[block]),
     minutes_off: before[block].minutes_off,
-    draw_kw: draw_kw(Block.all[block], plan.demand[hour], terms.surge, before[block].is_off),
+    draw_kw: draw_kw(Block.all[block], plan.demand[hour], policy.terms.surge, before[block].is_off),
   })
 }
 

@@ -44,13 +44,13 @@ pub fn Plan.first_open_hour(self) -> Hour {
 
 pub fn Plan.is_locked(self, hour: Hour) -> Bool { hour < @first_open_hour() }
 
-pub fn Plan.terms_at(self, hour: Hour) -> read Terms {
-  if @lock is some(lock) and hour < lock.kept.size { lock.kept[hour].terms } else { @terms }
-}
+// A lock at midnight has none.
+pub fn Plan.has_locked_hours(self) -> Bool { @first_open_hour() > 0 }
 
-pub fn Plan.protects(self, hour: Hour, block: Int) -> Bool {
-  if @lock is some(lock) and hour < lock.kept.size { return lock.kept[hour].is_protected[block] }
-  @is_protected[block]
+pub fn Plan.open_policy(self) -> Policy { Policy { terms: @terms, is_protected: @is_protected } }
+
+pub fn Plan.policy_at(self, hour: Hour) -> Policy {
+  if @lock is some(lock) and hour < lock.kept.size { lock.kept[hour] } else { @open_policy() }
 }
 
 // This is half of what a Size holds. Only a plan that's edited by hand can have counts so high.

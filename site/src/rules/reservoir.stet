@@ -52,7 +52,7 @@ pub fn Reservoir.set_release(edit self, hour: Hour, wanted: Int) {
 
 // Moves every release from one hour on by one amount, which is as much of what's wanted as the
 // store allows.
-pub fn Reservoir.lifted(self, wanted: Int, from: Hour = 0) -> Reservoir {
+pub fn Reservoir.lifted(self, wanted: Int, from: Hour) -> Reservoir {
   claim result.stored == @stored
   claim every hour in 0..from { result.releases[hour] == @releases[hour] }
   claim any by_mw: Int {
@@ -117,7 +117,7 @@ pub fn Reservoir.moved(self, direction: Direction, from: Hour) -> Reservoir {
 
 // The releases before `from` stay, so the store stops at their sum. If the others no longer fit in
 // what remains, they all shrink in proportion, rounded down.
-pub fn Reservoir.resized(self, wanted: Stored, from: Hour = 0) -> Reservoir {
+pub fn Reservoir.resized(self, wanted: Stored, from: Hour) -> Reservoir {
   spec gone = @releases[..from].sum()
   spec planned = @releases.sum() - gone
   claim result.stored == max(wanted, gone)

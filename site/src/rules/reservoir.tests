@@ -18,21 +18,22 @@ test "a smaller store keeps the shape of the curve" {
   var reservoir = Reservoir(300)
   reservoir.set_release(7, 50)
   reservoir.set_release(19, 100)
-  smaller = reservoir.resized(60)
+  smaller = reservoir.resized(60, from: 0)
   expect smaller.releases[7] == 20 and smaller.releases[19] == 40
 }
 
 test "a smaller store shrinks every hour of the day alike, and rounds down" {
   var reservoir = Reservoir(1000)
   for hour in 0..hour_count { reservoir.set_release(hour, 3 * hour + 3) }
-  expect reservoir.resized(300).releases == List.filled_by(hour_count, hour => hour + 1)
-  expect reservoir.resized(299).releases == List.filled_by(hour_count, hour => hour)
+  expect reservoir.resized(300, from: 0).releases == List.filled_by(hour_count, hour => hour + 1)
+  expect reservoir.resized(299, from: 0).releases == List.filled_by(hour_count, hour => hour)
 }
 
 test "a store that just holds the releases leaves them alone" {
   var reservoir = Reservoir(300)
   reservoir.set_release(23, 70)
-  expect reservoir.resized(70).releases[23] == 70 and reservoir.resized(69).releases[23] == 69
+  expect reservoir.resized(70, from: 0).releases[23] == 70
+    and reservoir.resized(69, from: 0).releases[23] == 69
 }
 
 test "the store stops at exactly the water that has gone, and only later hours shrink" {

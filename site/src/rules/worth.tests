@@ -94,7 +94,7 @@ test "so are those of a scenario with other terms and another store" (
 ) {
   var plan = scenario.plan()
   plan.terms = terms
-  plan.reservoir = plan.reservoir.resized(stored)
+  plan.resize_store(stored)
   expect_plain_advice(plan)
 }
 

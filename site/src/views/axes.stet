@@ -25,7 +25,7 @@ pub view Cursor() {
 pub view LockedHours() {
   live periods = first_period_of(desk.plan.first_open_hour())
 
-  if @periods > 0 {
+  if desk.plan.has_locked_hours() {
     <div class="locked-hours" style.width="{share_of_day(@periods)}%">
       <Icon name={icons.lock}/>
     </div>

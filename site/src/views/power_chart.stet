@@ -52,7 +52,7 @@ view Legend() {
     <li class="surge">"Restart surge"</li>
     <li class="off">"A block off"</li>
     <li class="short">"Still short"</li>
-    if desk.plan.is_locked(0) { <li class="locked">"Locked"</li> }
+    if desk.plan.has_locked_hours() { <li class="locked">"Locked"</li> }
   </ul>
 }
 

@@ -71,7 +71,7 @@ view Row(block: Block) {
 view Turn(run: Run) {
   <div
     class="turn"
-    class.surges={run.to < period_count and desk.plan.terms_at(hour_of(run.to)).surge > 0}
+    class.surges={run.to < period_count and desk.plan.policy_at(hour_of(run.to)).terms.surge > 0}
     style.left="{share_of_day(run.from)}%"
     style.width="{share_of_day(run.to - run.from)}%"
   >

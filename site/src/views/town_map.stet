@@ -53,16 +53,15 @@ type Look = dark | surging | lit | guarded
 
 fn describe(block: Block) -> (Look, Text) {
   (period, index) = (moment.period, Int(block))
-  if desk.plan.protects(moment.hour, index) { return (:guarded, "Protected") }
+  policy = desk.plan.policy_at(moment.hour)
+  if policy.is_protected[index] { return (:guarded, "Protected") }
 
   coming = turns.of_block(desk.timetable, block).first_where(run => run.to > period.number)
   if coming is some(run) and period.is_off[index] {
     return (:dark, "Off until {words.time(run.to)}")
   }
 
-  if period.before[index].is_off and desk.plan.terms_at(moment.hour).surge > 0 {
-    return (:surging, "Back, surging")
-  }
+  if period.before[index].is_off and policy.terms.surge > 0 { return (:surging, "Back, surging") }
 
   (:lit, if coming is some(run) { "On until {words.time(run.from)}" } else { "On" })
 }
