@@ -1,5 +1,5 @@
 // How times and amounts are written.
-import ./rules/clock { period_minutes }
+import ./rules/clock { period_minutes, periods_per_hour }
 import ./rules/turns { Run }
 
 // The time at which a period starts. Period 48 is the end of the day.
@@ -8,7 +8,7 @@ pub fn time(period: Int) -> Text {
   "{(minutes / 60).zero_pad(2)}:{(minutes % 60).zero_pad(2)}"
 }
 
-pub fn hour(number: Int) -> Text { time(number * 2) }
+pub fn hour(number: Int) -> Text { time(number * periods_per_hour) }
 
 pub fn span(from: Int, to: Int) -> Text { "{time(from)}–{time(to)}" }
 

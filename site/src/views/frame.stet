@@ -1,5 +1,5 @@
 // What's under the pointer in a plot.
-import ../rules/clock { hour_of }
+import ../rules/clock { hour_of, middle_of }
 import ../rules/curve { Curve }
 import ../rules/plan { Plan }
 import ../rules/stroke { Point, nearest }
@@ -37,6 +37,6 @@ pub fn Frame.grip(self, plan: Plan, curves: [Curve], event: PointerEvent) -> Gri
   pixels_up = F64(offset_mw.abs()) * event.height / F64(@top_mw)
   if pixels_up > if event.touch { finger_reach } else { mouse_reach } { return none }
 
-  pixels_across = (event.x - event.width * share_of_day(point.hour * 2 + 1) / 100.0).abs()
+  pixels_across = (event.x - event.width * share_of_day(middle_of(point.hour)) / 100.0).abs()
   Grip { curve, offset_mw, is_on_dot: max(pixels_across, pixels_up) <= dot_radius }
 }

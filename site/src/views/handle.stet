@@ -1,7 +1,7 @@
 // The dot for one hour of a curve, which the keys can move.
 import ../desk
 import ../moment
-import ../rules/clock { Hour, hour_count }
+import ../rules/clock { Hour, hour_count, middle_of }
 import ../rules/curve { Curve }
 import ../rules/stroke { step_mw }
 import ../words
@@ -44,7 +44,7 @@ pub view Handle(curve: Curve, hour: Hour, top_mw: Int, is_held: Bool) {
     aria-valuenow={@level}
     aria-valuetext="{@level} MW{if @is_locked { ", locked" } else { "" }}"
     aria-readonly={@is_locked}
-    style.left="{share_of_day(hour * 2 + 1)}%"
+    style.left="{share_of_day(middle_of(hour))}%"
     style.bottom="{F64(@level * 100) / F64(top_mw)}%"
     on.focus={moment.go_to_hour(hour)}
     on.keydown={press_key(event)}

@@ -6,6 +6,7 @@
 //   given a touch on the hours. Those hours can't be a shield, or they'd take a touch from the
 //   edges of the plots.
 import page
+import ../rules/clock { hour_count, periods_per_hour }
 import ../words
 import ./axes { share_of_day }
 
@@ -40,8 +41,11 @@ view Hours(first_id: HtmlName? = none) {
   <div class="lane" aria-hidden="true">
     <div></div>
     <div class="hours">
-      for hour in 0..=24 by 3 {
-        <span id={if hour == 0 { first_id } else { none }} style.left="{share_of_day(hour * 2)}%">
+      for hour in 0..=hour_count by 3 {
+        <span
+          id={if hour == 0 { first_id } else { none }}
+          style.left="{share_of_day(hour * periods_per_hour)}%"
+        >
           {words.hour(hour)}
         </span>
       }

@@ -1,5 +1,6 @@
 // The day in a few figures.
 import ../desk
+import ../rules/clock { period_minutes }
 import ../words
 
 pub view Totals() {
@@ -11,7 +12,7 @@ pub view Totals() {
     </div>
     <div class.alarm={desk.toll.short_periods > 0}>
       <dt>"Still short"</dt>
-      <dd id="short">{words.duration(desk.toll.short_periods * 30)}</dd>
+      <dd id="short">{words.duration(desk.toll.short_periods * period_minutes)}</dd>
       <dd id="at-risk">
         if desk.toll.short_periods == 0 {
           "every period is covered"
