@@ -1,28 +1,76 @@
 @import "stet/look";
 
+/* The buttons have the water's blue. The build works out a palette, so it can't take a variable. */
 @palette { color: #38a9f5; gray: cool }
 
 :root {
   --font-size: 14px;
   --radius: 8px;
 
-  --demand: #ffc857;
-  --supply: #6ee7b7;
-  --water: #38a9f5;
-  --served: #2b3548;
-  --surge: #ff8a3d;
-  --off: #8f7ff0;
-  --short: #ff4d6a;
-  --next: #b9c6dc;
-  --locked: #c9d3e6;
-  --grid: #ffffff12;
-
   /* Every lane has the same margins, so one time of day lines up all the way down. */
   --lane-head: 8.5rem;
   --lane-tail: 3.25rem;
 }
 
-/* Each thing has one color, whether it's in a chart, a legend or the timetable. */
+/*
+  Each thing has one color, whether it's in a chart, a legend or the timetable. The other sheets
+  only name these, and the end of this one changes them for paper and high contrast. The few tints
+  that are mixed from a --bright color are the same in every look. A tint's odd percentage is a
+  whole number of 255ths.
+*/
+:root {
+  --backdrop: #0a0e17;
+  --grid: #ffffff12;
+  --track: #ffffff07;
+  --faint: #566178;
+  --cursor: #ffffff14;
+  --cursor-edge: #ffffff45;
+
+  --demand: #ffc857;
+  --served: #2b3548;
+  --surge: #ff8a3d;
+  --on-curve: #0a0e17;
+
+  --bright-supply: #6ee7b7;
+  --supply: var(--bright-supply);
+  --protected-name: var(--supply);
+  --protected-note: color-mix(in srgb, var(--supply) 69.0196%, transparent);
+  --protected-wash: color-mix(in srgb, var(--bright-supply) 5.8824%, transparent);
+
+  --bright-water: #38a9f5;
+  --water: var(--bright-water);
+  --water-surface: #7cc8fb;
+  --water-deep: #1a6fb0;
+  --water-wash: color-mix(in srgb, var(--bright-water) 9.0196%, transparent);
+
+  --off: #8f7ff0;
+  --off-in-town: #ab9fff;
+  --turn: var(--off);
+  --on-turn: #120c33;
+
+  --short: #ff4d6a;
+  --short-stripe: color-mix(in srgb, var(--short) 43.9216%, transparent);
+  --short-column: #64283c;
+  --short-in-town: #ff93a5;
+  --on-short: #2b040c;
+
+  --next: #b9c6dc;
+  --next-opacity: 0.55;
+  --best: white;
+  --best-edge: #ffffff70;
+  --best-wash: #ffffff10;
+
+  --bright-locked: #c9d3e6;
+  --locked: var(--bright-locked);
+  --locked-hatch: color-mix(in srgb, var(--locked) 14.902%, transparent);
+  --locked-in-legend: color-mix(in srgb, var(--bright-locked) 50.1961%, transparent);
+
+  --building: #0a0e19;
+  --caption: var(--building);
+  --window-lit: #ffd97a;
+  --window-dark: #171d2e;
+}
+
 .demand { --tone: var(--demand) }
 .supply { --tone: var(--supply) }
 .release { --tone: var(--water) }
@@ -30,8 +78,9 @@
 .surge { --tone: var(--surge) }
 .off { --tone: var(--off) }
 .short { --tone: var(--short) }
+.next { --tone: var(--next) }
 
-html, body { background: #0a0e17 }
+html, body { background: var(--backdrop) }
 
 .page {
   --card: #111725;
@@ -182,9 +231,41 @@ h2 small {
   }
 }
 
+/* On paper and in high contrast, the marks that matter are solid. */
+@media print, (forced-colors: active) {
+  :root {
+    --protected-note: var(--supply);
+    --on-turn: Canvas;
+    --short-stripe: var(--short);
+    --on-short: Canvas;
+    --next-opacity: 1;
+    --best: CanvasText;
+    --best-edge: CanvasText;
+    --locked-hatch: #80808060;
+  }
+}
+
+@media (forced-colors: active) {
+  :root {
+    --protected-name: HighlightText;
+    --turn: CanvasText;
+  }
+
+  /* High contrast would drop these backgrounds, and fill in the room for a bar's mark. */
+  .legend li::before, .locked-hours, .track, .shortfall, .tank div, .worths button {
+    forced-color-adjust: none;
+  }
+}
+
 /* The turns and the bars are backgrounds, so those are always printed, and the rest are white. */
 @media print {
-  html, body { background: white }
+  :root {
+    --backdrop: white;
+    --off-in-town: var(--off);
+    --short-column: #f0b3be;
+    --short-in-town: var(--short);
+    --caption: none;
+  }
 
   .page {
     --card: white;
@@ -196,12 +277,17 @@ h2 small {
     print-color-adjust: exact;
   }
 
+  /* The sky's color is set on the element, so it takes important rules to clear it at once. */
+  .town {
+    background: none !important;
+    transition: none !important;
+  }
+
+  /* On a timetable that's pinned up, the stripe could be taken for an outage. */
+  .cursor { display: none }
+
   /* The timetable stays on one sheet. A grid's rows can overlap when one is moved to the next. */
   .page, main, .board { display: block }
   main, .board, .outages, .side { margin-top: 0.75rem }
   .lane, .outages, .side { break-inside: avoid }
-}
-
-@media (forced-colors: active) {
-  .legend li::before { forced-color-adjust: none }
 }

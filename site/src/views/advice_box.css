@@ -6,7 +6,7 @@
   margin-top: 0.75rem;
   padding: 0.45rem 0.75rem;
   border-radius: var(--radius);
-  background: #38a9f517;
+  background: var(--water-wash);
 }
 
 .advice > :global(svg) {

@@ -2,8 +2,8 @@
   position: absolute;
   z-index: 1;
   inset-block: 0;
-  border-inline: 1px solid #ffffff45;
-  background: #ffffff14;
+  border-inline: 1px solid var(--cursor-edge);
+  background: var(--cursor);
   pointer-events: none;
 }
 
@@ -11,7 +11,7 @@
   position: absolute;
   inset: 0 auto 0 0;
   border-right: 2px dashed var(--locked);
-  background: repeating-linear-gradient(45deg, #c9d3e626 0 1px, transparent 1px 7px);
+  background: repeating-linear-gradient(45deg in srgb, var(--locked-hatch) 0 1px, transparent 1px 7px);
   color: var(--locked);
   pointer-events: none;
 }
@@ -21,16 +21,4 @@
   inset: 0.15rem 0.15rem auto auto;
   width: min(0.8rem, 100%);
   height: 0.8rem;
-}
-
-@media print, (forced-colors: active) {
-  .locked-hours {
-    background: repeating-linear-gradient(45deg, #80808060 0 1px, transparent 1px 7px);
-    forced-color-adjust: none;
-  }
-}
-
-/* On a timetable that's pinned up, the stripe could be taken for an outage. */
-@media print {
-  .cursor { display: none }
 }

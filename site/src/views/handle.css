@@ -32,7 +32,7 @@
   padding: 0.05rem 0.4rem;
   border-radius: 4px;
   background: var(--tone);
-  color: #0a0e17;
+  color: var(--on-curve);
   font-size: 0.75rem;
   font-weight: 700;
   white-space: nowrap;

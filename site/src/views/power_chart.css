@@ -3,7 +3,7 @@
 rect { fill: var(--tone) }
 
 /* A small shortfall is only a sliver, so its whole column is tinted too. */
-.falls-short .served { fill: #64283c }
+.falls-short .served { fill: var(--short-column) }
 
 rect.off {
   stroke: var(--card);
@@ -23,9 +23,5 @@ rect.release { fill-opacity: 0.7 }
 .legend .locked::before {
   border-right: 2px dashed var(--locked);
   border-radius: 0;
-  background: repeating-linear-gradient(45deg, #c9d3e680 0 1px, transparent 1px 4px);
-}
-
-@media print {
-  .falls-short .served { fill: #f0b3be }
+  background: repeating-linear-gradient(45deg in srgb, var(--locked-in-legend) 0 1px, transparent 1px 4px);
 }

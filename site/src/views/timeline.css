@@ -30,25 +30,26 @@ button {
 button :global(svg) {
   width: 0.875rem;
   height: 0.875rem;
-  color: #566178;
+  color: var(--faint);
 }
 
-button:hover :global(svg), .protected button, .protected button :global(svg) { color: var(--supply) }
+button:hover :global(svg) { color: var(--supply) }
+.protected button, .protected button :global(svg) { color: var(--protected-name) }
 
 .track {
   position: relative;
   border-radius: 2px;
-  background: linear-gradient(to right, var(--grid) 1px, #ffffff07 1px) 0 0 / calc(100% / 8) 100%;
+  background: linear-gradient(to right, var(--grid) 1px, var(--track) 1px) 0 0 / calc(100% / 8) 100%;
 }
 
-.protected .track { background: #6ee7b70f }
+.protected .track { background: var(--protected-wash) }
 
 .note {
   position: absolute;
   inset-inline: 0;
   container-type: inline-size;
   overflow: hidden;
-  color: #6ee7b7b0;
+  color: var(--protected-note);
   font-size: 0.6875rem;
   line-height: 1.125rem;
   text-indent: 0.625rem;
@@ -68,8 +69,8 @@ button:hover :global(svg), .protected button, .protected button :global(svg) { c
   inset-block: 0;
   container-type: inline-size;
   border-radius: 3px;
-  background: var(--off);
-  color: #120c33;
+  background: var(--turn);
+  color: var(--on-turn);
   font-weight: 600;
   line-height: 1.125rem;
   text-align: center;
@@ -124,7 +125,7 @@ button:hover :global(svg), .protected button, .protected button :global(svg) { c
   pointer-events: none;
   inset-block: 0;
   border-inline: 1px solid var(--short);
-  background: repeating-linear-gradient(135deg, #ff4d6a70 0 2px, transparent 2px 6px);
+  background: repeating-linear-gradient(135deg in srgb, var(--short-stripe) 0 2px, transparent 2px 6px);
 }
 
 .shortfall span {
@@ -132,7 +133,7 @@ button:hover :global(svg), .protected button, .protected button :global(svg) { c
   inset: auto -1px 100%;
   border-radius: 3px 3px 0 0;
   background: var(--short);
-  color: #2b040c;
+  color: var(--on-short);
   font-size: 0.6875rem;
   font-weight: 800;
   line-height: 0.8rem;
@@ -143,19 +144,4 @@ button:hover :global(svg), .protected button, .protected button :global(svg) { c
   .lane { height: 1.5rem }
   .note { line-height: 1.5rem }
   .surges::after { width: 0.2rem }
-}
-
-@media print, (forced-colors: active) {
-  .track, .shortfall { forced-color-adjust: none }
-  .note { color: var(--supply) }
-  .turn, .shortfall span { color: Canvas }
-
-  .shortfall {
-    background: repeating-linear-gradient(135deg, var(--short) 0 2px, transparent 2px 6px);
-  }
-}
-
-@media (forced-colors: active) {
-  .turn { background: CanvasText }
-  .protected button, .protected button :global(svg) { color: HighlightText }
 }

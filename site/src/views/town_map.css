@@ -27,7 +27,7 @@ p {
   font-size: 0.8125rem;
 }
 
-p b { color: #ff93a5 }
+p b { color: var(--short-in-town) }
 
 ul {
   display: grid;
@@ -38,7 +38,7 @@ ul {
 }
 
 li {
-  --light: #ffd97a;
+  --light: var(--window-lit);
 
   display: grid;
   margin: 0;
@@ -54,7 +54,7 @@ li svg {
   max-height: 4rem;
 }
 
-li b, li small { background: #0a0e19 }
+li b, li small { background: var(--caption) }
 
 li b {
   padding-top: 0.1rem;
@@ -67,7 +67,7 @@ li small {
   font-size: 0.65625rem;
 }
 
-.walls { fill: #0a0e19 }
+.walls { fill: var(--building) }
 
 .windows {
   fill: var(--light);
@@ -75,8 +75,8 @@ li small {
   transition: fill 0.25s, filter 0.25s;
 }
 
-.is-dark { --light: #171d2e }
-.is-dark b, .is-dark small { color: #ab9fff }
+.is-dark { --light: var(--window-dark) }
+.is-dark b, .is-dark small { color: var(--off-in-town) }
 .is-surging { --light: var(--surge) }
 .is-surging small { color: var(--surge) }
 .is-guarded small { color: var(--supply) }
@@ -92,16 +92,4 @@ footer input { flex: 1 }
 @keyframes brownout {
   0%, 55%, 75%, 100% { opacity: 1 }
   65% { opacity: 0.45 }
-}
-
-/* The sky's color is set on the element, so it takes an important rule to clear it. */
-@media print {
-  .town {
-    background: none !important;
-    transition: none;
-  }
-
-  li b, li small { background: none }
-  p b { color: var(--short) }
-  .is-dark b, .is-dark small { color: var(--off) }
 }

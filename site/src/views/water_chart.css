@@ -21,14 +21,14 @@
   width: 1.6rem;
   height: 3.1rem;
   overflow: hidden;
-  border: 1.5px solid #566178;
+  border: 1.5px solid var(--faint);
   border-top: 0;
   border-radius: 0 0 0.5rem 0.5rem;
 }
 
 .tank div {
   width: 100%;
-  background: linear-gradient(#7cc8fb, var(--water) 3px, #1a6fb0);
+  background: linear-gradient(var(--water-surface), var(--water) 3px, var(--water-deep));
   transition: height 0.15s;
 }
 
@@ -72,8 +72,4 @@ b {
   /* The buttons have a line to themselves, so they stay put as the gauge's figures change. */
   .moves { width: 100% }
   .moves button { flex: 1 }
-}
-
-@media (forced-colors: active) {
-  .tank div { forced-color-adjust: none }
 }

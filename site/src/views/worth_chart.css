@@ -1,7 +1,5 @@
 .lane { margin-top: 0.875rem }
 
-.next { --tone: var(--next) }
-
 .lane .legend {
   gap: 0 0.875rem;
   margin-top: 0.1rem;
@@ -19,6 +17,7 @@
   min-width: 0;
   height: 100%;
   padding: 0;
+  border-width: 0;
   border-bottom: 1rem solid transparent;
   border-radius: 3px;
   opacity: 1;
@@ -38,7 +37,7 @@
 
 .worths .next {
   right: 14%;
-  opacity: 0.55;
+  opacity: var(--next-opacity);
 }
 
 .worths .harmful { background: var(--short) }
@@ -56,7 +55,7 @@
 .worths .worsens, .legend .worsens::before {
   border-radius: 2px;
   background: var(--short);
-  color: #2b040c;
+  color: var(--on-short);
   font-size: 0.6875rem;
   font-weight: 800;
   line-height: 0.75rem;
@@ -66,13 +65,13 @@
 .legend .worsens::before { content: "!" }
 
 .worths .best {
-  outline: 1px solid #ffffff70;
+  outline: 1px solid var(--best-edge);
   outline-offset: 1px;
-  background: #ffffff10;
+  background: var(--best-wash);
 }
 
 .best .next {
-  background: white;
+  background: var(--best);
   opacity: 1;
 }
 
@@ -91,17 +90,4 @@
 
 @media (width < 24rem) {
   .reading { min-height: 4lh }
-}
-
-/* High contrast would drop the bars, and fill in the room for the mark. */
-@media print, (forced-colors: active) {
-  .worths button {
-    border-width: 0 0 1rem;
-    forced-color-adjust: none;
-  }
-
-  .worths .next { opacity: 1 }
-  .worths .best { outline-color: CanvasText }
-  .best .next { background: CanvasText }
-  .worths .worsens, .legend .worsens::before { color: Canvas }
 }
