@@ -87,6 +87,9 @@ def open_tab():
     server = http.server.ThreadingHTTPServer(("127.0.0.1", 0), handler)
     threading.Thread(target=server.serve_forever, daemon=True).start()
     with tempfile.TemporaryDirectory(ignore_cleanup_errors=True) as profile:
+        # Chromium won't start as root with its sandbox on, and a build container usually runs as
+        # root. So it's off, which is safe only while this opens nothing but our own page.
+        #
         # Chromium reads its commands from descriptor 3, and answers on 4.
         process = subprocess.Popen(
             ["sh", "-c", 'exec "$@" 3<&0 4>&1 </dev/null >/dev/null 2>&1', "sh", program,
